@@ -1,0 +1,19 @@
+# Notes
+
+## Open questions about the spec
+- **Nearest of which waves?** A person picks the nearest of the waves that they could answer. A
+  nearer wave that's aimed elsewhere, or comes from somebody they've already answered, doesn't keep
+  them from answering a farther one.
+- **What about a tie?** Of two waves that are equally near, the one from whoever is listed first in
+  the square's cast wins.
+- **Whom is the player's wave meant for?** The player picks somebody in plain sight, who may well be
+  looking the other way. The player never answers a wave.
+
+## Rules that must always hold
+1. Nobody answers a wave that they can't see, or that wasn't aimed their way.
+2. Everybody who could answer a wave does, and answers only the nearest.
+3. Nobody answers the same person twice in one chain, so every chain ends.
+4. I get one wave, and its chain moves on only when I take a step or wait.
+5. The replay shows every wave as it happened, and whom it was really meant for.
+6. Every square can be won, and none without waving.
+7. Nobody walks through anybody else, or through the scenery.
