@@ -1,0 +1,38 @@
+// Places and directions in a town square. x grows to the east, and y to the south.
+
+// Every square is this size, which fits a terminal of 80 by 24.
+pub const width = 13
+pub const height = 8
+
+pub type Column = Int where 0 <= it < width
+pub type Row = Int where 0 <= it < height
+
+pub data Cell { x: Column, y: Row }
+
+pub table Direction | dx: Int | dy: Int | arrow: Str {
+  north             | 0       | -1      | "↑"
+  north_east        | 1       | -1      | "↗"
+  east              | 1       | 0       | "→"
+  south_east        | 1       | 1       | "↘"
+  south             | 0       | 1       | "↓"
+  south_west        | -1      | 1       | "↙"
+  west              | -1      | 0       | "←"
+  north_west        | -1      | -1      | "↖"
+}
+
+// Every cell, in reading order.
+pub const cells: List<Cell> =
+  List.filled_by(width * height, i => Cell { x: i % width, y: i / width })
+
+// The cell's position in `cells`.
+pub fn Cell.index(self) -> Size { @y * width + @x }
+
+// Returns none at the edge of the square.
+pub fn Cell.next(self, direction: Direction) -> Cell? {
+  Cell { x: try Column.of(@x + direction.dx), y: try Row.of(@y + direction.dy) }
+}
+
+expect cells.all(cell => cells[cell.index()] == cell)
+expect Cell { x: 3, y: 3 }.next(:north_east) == Cell { x: 4, y: 2 }
+expect Cell { x: 0, y: 3 }.next(:west) is none
+expect Cell { x: 3, y: height - 1 }.next(:south) is none

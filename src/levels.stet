@@ -1,0 +1,19 @@
+// The puzzles, in the order that they're meant to be played.
+import ./level { Level }
+
+pub const all: List<Level> = [good_morning]
+
+const good_morning = Level(
+  title: "Good Morning",
+  story: "Cross the square, and leave by the gate.",
+  map: """
+    % % . . . . . . . . . % %
+    % . . . . . . . . . . . %
+    . . . . . . . . . . . . .
+    . . . . . . . . . . . . .
+    @ . . . . . . . . . . . >
+    . . . . . * ~ ~ * . . . .
+    % . . . . * ~ ~ * . . . %
+    % % . . . . . . . . . % %
+    """,
+)

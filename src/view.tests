@@ -1,0 +1,20 @@
+// A Session runs the view with no terminal.
+
+// Returns the text on the screen after these keys are typed.
+fn screen_after(keys: Str) -> Text {
+  var app = App.new(), session = ui.Session.new((80, 24))
+  session.send_keys(keys)
+  frame = session.render((edit provider) => with ui.View = edit provider { show(edit app) })
+  frame.text()
+}
+
+test "walking to the gate crosses the square" {
+  key = each("d", "l", "\x1b[C")
+  expect not screen_after(key.repeat(11)).contains("You're across")
+  expect screen_after(key.repeat(12)).contains("You're across")
+}
+
+test "the edge and the scenery are in the way" {
+  expect screen_after("a") == screen_after("")
+  expect screen_after("ss") == screen_after("s")
+}
