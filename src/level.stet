@@ -1,20 +1,46 @@
-// A puzzle as it's set: the scenery, and where the player comes in.
-import ./grid { Cell }
+// A puzzle as it's set: the scenery, and who starts where.
+import ./grid { Cell, Direction }
 import ./ground { Ground, Tile }
+import ./person { Person }
 
-pub data Level { title: Text, story: Text, ground: Ground, entrance: Cell }
+pub data Character { name: Text, facing: Direction }
+
+// The map and the board show a character by the first letter of their name.
+pub fn Character.initial(self) -> Char { Char(@name[0]) }
+
+// `cast` and `start` are in the same order, with the player first.
+pub data Level {
+  title: Text,
+  story: Text,
+  ground: Ground,
+  cast: List<Character>,
+  start: List<Person>,
+}
 
 // `map` has a symbol for each cell, with spaces between them. The player is `@`. The maps are part
 // of the program, so a mistake in one is a panic, which stops the build.
-pub fn Level.new(title: Str, story: Str, map: Str) -> Level {
+pub fn Level.new(title: Str, story: Str, map: Str, others: [Character]) -> Level {
   symbols = map.char_list().filter(symbol => not symbol.is_space())
   if symbols.size != grid.cells.size { panic("the map is the wrong size") }
 
-  entrance = grid.cells[symbols.find('@') else panic("the map has no player")]
-  Level { title, story, ground: Ground(symbols.map(symbol => tile_under(symbol))), entrance }
+  var cast: List<Character> = [Character { name: "You", facing: :east }]
+  var start: List<Person> = [Person { at: only_cell(symbols, '@'), facing: :east }]
+  for other in others {
+    cast.push(other)
+    start.push(Person { at: only_cell(symbols, other.initial()), facing: other.facing })
+  }
+
+  ground = Ground(symbols.map(symbol => tile_under(symbol, others)))
+  Level { title, story, ground, cast, start }
 }
 
-fn tile_under(symbol: Char) -> Tile {
-  if symbol == '@' { return :paving }
+fn only_cell(symbols: [Char], symbol: Char) -> Cell {
+  [cell] = grid.cells.filter(cell => symbols[cell.index()] == symbol)
+    else panic("a symbol has to be on the map exactly once")
+  cell
+}
+
+fn tile_under(symbol: Char, others: [Character]) -> Tile {
+  if symbol == '@' or others.any(other => other.initial() == symbol) { return :paving }
   Tile.all.first_where(tile => tile.symbol == symbol) else panic("the map has an unknown symbol")
 }

@@ -1,5 +1,5 @@
 // The puzzles, in the order that they're meant to be played.
-import ./level { Level }
+import ./level { Character, Level }
 
 pub const all: List<Level> = [good_morning]
 
@@ -9,11 +9,12 @@ const good_morning = Level(
   map: """
     % % . . . . . . . . . % %
     % . . . . . . . . . . . %
-    . . . . . . . . . . . . .
+    . . . . . . A . . B . . .
     . . . . . . . . . . . . .
     @ . . . . . . . . . . . >
     . . . . . * ~ ~ * . . . .
     % . . . . * ~ ~ * . . . %
     % % . . . . . . . . . % %
     """,
+  others: [Character { name: "Ada", facing: :west }, Character { name: "Bruno", facing: :south }],
 )

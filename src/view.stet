@@ -8,13 +8,18 @@ import ./grid { Direction }
 pub fn show(edit app: App) {
   ui.panel(app.square.level.title, width: :fit, () => {
     ui.canvas(width: :fixed(board.columns), height: :fixed(board.rows), (edit frame) => {
-      board.draw(edit frame, app.square)
+      board.draw(
+        edit frame,
+        app.square,
+        if app.mode is :looking(id) { :view_of(id) } else { :nothing },
+      )
     })
   })
 
   ui.text(if app.square.is_won() { "You're across!" } else { app.square.level.story })
 
   if pressed_direction() is some(direction) { app.walk(direction) }
+  if ui.is_pressed(:char('e'), help: "eyes") { app.look() }
   if ui.is_pressed(:char('q'), help: "quit") { ui.quit() }
   ui.key_help()
 }

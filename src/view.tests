@@ -18,3 +18,11 @@ test "the edge and the scenery are in the way" {
   expect screen_after("a") == screen_after("")
   expect screen_after("ss") == screen_after("s")
 }
+
+test "people are in the way too" { expect screen_after("wwdddddd") == screen_after("wwddddd") }
+
+test "e shows what each person can see, and then stops" {
+  expect not screen_after("").contains("+")
+  expect screen_after("e").contains("+") and screen_after("e") != screen_after("ee")
+  expect screen_after("eee") == screen_after("")
+}
