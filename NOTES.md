@@ -17,3 +17,6 @@
 5. The replay shows every wave as it happened, and whom it was really meant for.
 6. Every square can be won, and none without waving.
 7. Nobody walks through anybody else, or through the scenery.
+
+## Other rules
+- A glance that only grazes the corner of a tree or a wall gets past it.

@@ -27,6 +27,10 @@ pub const cells: List<Cell> =
 // The cell's position in `cells`.
 pub fn Cell.index(self) -> Size { @y * width + @x }
 
+pub fn Cell.distance_squared(self, other: Cell) -> Int {
+  (other.x - @x) * (other.x - @x) + (other.y - @y) * (other.y - @y)
+}
+
 // Returns none at the edge of the square.
 pub fn Cell.next(self, direction: Direction) -> Cell? {
   Cell { x: try Column.of(@x + direction.dx), y: try Row.of(@y + direction.dy) }

@@ -15,6 +15,19 @@ pub fn can_see(ground: Ground, viewer: Person, cell: Cell) -> Bool {
   cell != viewer.at and ahead >= 0 and is_clear(ground, viewer.at, cell)
 }
 
+// A wave spreads by one cell to each side for every three that it travels.
+const spread = 3
+
+// Returns whether somebody in `cell` would think that a wave from `from` to `target` was for them.
+pub fn is_aimed_at(from: Cell, target: Cell, cell: Cell) -> Bool {
+  // A wave reaches the one that it's meant for, and never the waver.
+  claim if cell == target and cell != from { result }
+  claim if cell == from { not result }
+
+  along = (target.x - from.x) * (cell.x - from.x) + (target.y - from.y) * (cell.y - from.y)
+  along > 0 and spread * aside(from, target, cell) <= along
+}
+
 // Only tall scenery blocks a line of sight. People see past each other.
 pub fn is_clear(ground: Ground, from: Cell, to: Cell) -> Bool {
   not ground.tall_cells.any(tall => is_crossed(tall, from, to))

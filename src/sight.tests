@@ -30,3 +30,8 @@ test "a line of sight is the same from both ends" (tree: Cell, a: Cell, b: Cell)
   ground = ground_with([(tree, :tree)])
   expect is_clear(ground, a, b) == is_clear(ground, b, a)
 }
+
+test "a wave spreads as it goes, and carries on past its target" {
+  expect is_aimed_at(at(2, 4), at(4, 4), each(at(3, 4), at(5, 3), at(5, 5), at(8, 2), at(12, 4)))
+  expect not is_aimed_at(at(2, 4), at(4, 4), each(at(1, 4), at(4, 3), at(7, 2), at(2, 0)))
+}
