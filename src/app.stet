@@ -14,7 +14,7 @@ pub fn App.new() -> App { App { square: Square(levels.all[0]) } }
 
 pub fn App.walk(edit self, direction: Direction) {
   @mode = :walking
-  _ = @square.walk(direction)
+  _ = @square.play(:walk(direction))
 }
 
 // Looks through the next person's eyes, or stops looking after the last.

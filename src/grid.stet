@@ -31,6 +31,27 @@ pub fn Cell.distance_squared(self, other: Cell) -> Int {
   (other.x - @x) * (other.x - @x) + (other.y - @y) * (other.y - @y)
 }
 
+// Returns the nearest of the eight directions. A slope of 2 in 5 is the last one on this grid
+// that's under 22.5 degrees.
+pub fn Cell.direction_to(self, other: Cell) -> Direction {
+  require other != self
+
+  (dx, dy) = (other.x - @x, other.y - @y)
+  if 5 * dy.abs() <= 2 * dx.abs() {
+    return if dx > 0 { :east } else { :west }
+  }
+
+  if 5 * dx.abs() <= 2 * dy.abs() {
+    return if dy > 0 { :south } else { :north }
+  }
+
+  if dy > 0 {
+    return if dx > 0 { :south_east } else { :south_west }
+  }
+
+  if dx > 0 { :north_east } else { :north_west }
+}
+
 // Returns none at the edge of the square.
 pub fn Cell.next(self, direction: Direction) -> Cell? {
   Cell { x: try Column.of(@x + direction.dx), y: try Row.of(@y + direction.dy) }
@@ -40,3 +61,13 @@ expect cells.all(cell => cells[cell.index()] == cell)
 expect Cell { x: 3, y: 3 }.next(:north_east) == Cell { x: 4, y: 2 }
 expect Cell { x: 0, y: 3 }.next(:west) is none
 expect Cell { x: 3, y: height - 1 }.next(:south) is none
+
+test "direction_to picks the direction that's closest by angle" {
+  for from in cells {
+    for to in cells.filter(cell => cell != from) {
+      bearing = F64(to.y - from.y).atan2(F64(to.x - from.x))
+      closest = Direction.all.max_by(way => (bearing - F64(way.dy).atan2(F64(way.dx))).cos())
+      expect closest == from.direction_to(to)
+    }
+  }
+}

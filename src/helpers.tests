@@ -1,6 +1,8 @@
 // Helpers that several tests share.
-import ./grid { Cell, Column, Row }
+import ./grid { Cell, Column, Direction, Row }
 import ./ground { Ground, Tile }
+import ./level { Character, Level, Role }
+import ./square { Move, Square }
 
 pub fn at(x: Column, y: Row) -> Cell { Cell { x, y } }
 
@@ -9,4 +11,37 @@ pub fn ground_with(scenery: [(Cell, Tile)]) -> Ground {
   var tiles = List.filled(grid.cells.size, Tile.paving)
   for (cell, tile) in scenery { tiles[cell.index()] = tile }
   Ground(tiles)
+}
+
+pub fn cast(name: Str, role: Role, facing: Direction) -> Character {
+  Character { name, role, facing }
+}
+
+// Returns a level whose map starts with these rows, and is paving below them.
+pub fn level_with(top_rows: Str, others: [Character]) -> Level {
+  paving = " .".repeat(grid.cells.size - top_rows.words().count())
+  Level(title: "Test", story: "", map: "{top_rows}{paving}", others: others)
+}
+
+// A script has a letter for each move: u, d, l or r to walk, a dot to wait, or somebody's initial
+// to wave to them.
+pub fn move_for(level: Level, letter: Char) -> Move {
+  match letter {
+    'u' => :walk(:north)
+    'd' => :walk(:south)
+    'l' => :walk(:west)
+    'r' => :walk(:east)
+    '.' => :wait
+    else =>
+      :wave(level.cast.find_where(other => other.initial() == letter) else panic("no such initial"))
+  }
+}
+
+pub fn after(level: Level, script: Str) -> Square {
+  var square = Square(level)
+  for letter in script.chars {
+    if not square.play(move_for(level, letter)) { panic("move {square.steps + 1} was refused") }
+  }
+
+  square
 }

@@ -1,9 +1,16 @@
 // A puzzle as it's set: the scenery, and who starts where.
 import ./grid { Cell, Direction }
 import ./ground { Ground, Tile }
-import ./person { Person }
+import ./person { Id, Person }
 
-pub data Character { name: Text, facing: Direction }
+pub type Role =
+  | player
+  | bystander
+  | acquaintance  // A bystander whom the player has to get a wave from.
+
+pub type Goal = get_wave(Id)
+
+pub data Character { name: Text, role: Role, facing: Direction }
 
 // The map and the board show a character by the first letter of their name.
 pub fn Character.initial(self) -> Char { Char(@name[0]) }
@@ -15,6 +22,7 @@ pub data Level {
   ground: Ground,
   cast: List<Character>,
   start: List<Person>,
+  goals: List<Goal>,
 }
 
 // `map` has a symbol for each cell, with spaces between them. The player is `@`. The maps are part
@@ -23,7 +31,7 @@ pub fn Level.new(title: Str, story: Str, map: Str, others: [Character]) -> Level
   symbols = map.char_list().filter(symbol => not symbol.is_space())
   if symbols.size != grid.cells.size { panic("the map is the wrong size") }
 
-  var cast: List<Character> = [Character { name: "You", facing: :east }]
+  var cast: List<Character> = [Character { name: "You", role: :player, facing: :east }]
   var start: List<Person> = [Person { at: only_cell(symbols, '@'), facing: :east }]
   for other in others {
     cast.push(other)
@@ -31,7 +39,20 @@ pub fn Level.new(title: Str, story: Str, map: Str, others: [Character]) -> Level
   }
 
   ground = Ground(symbols.map(symbol => tile_under(symbol, others)))
-  Level { title, story, ground, cast, start }
+  Level { title, story, ground, cast, start, goals: goals_for(cast) }
+}
+
+// The goals follow from who is in the square.
+fn goals_for(cast: [Character]) -> List<Goal> {
+  var goals = List<Goal>()
+  for id, character in cast {
+    match character.role {
+      :player | :bystander => {}
+      :acquaintance => goals.push(:get_wave(id))
+    }
+  }
+
+  goals
 }
 
 fn only_cell(symbols: [Char], symbol: Char) -> Cell {

@@ -16,5 +16,8 @@ const good_morning = Level(
     % . . . . * ~ ~ * . . . %
     % % . . . . . . . . . % %
     """,
-  others: [Character { name: "Ada", facing: :west }, Character { name: "Bruno", facing: :south }],
+  others: [
+    Character { name: "Ada", role: :acquaintance, facing: :west },
+    Character { name: "Bruno", role: :acquaintance, facing: :south },
+  ],
 )

@@ -1,19 +1,84 @@
 // One moment in a square, and the rules that lead to the next. It knows nothing about the screen.
+import ./chain { Chain, Wave }
 import ./grid { Cell, Direction }
-import ./level { Level }
+import ./level { Goal, Level }
 import ./person { Id, Person, you }
+import ./sight
 
-pub type Square { pub readonly level: Frozen<Level>, pub readonly people: List<Person> }
+pub type Move = walk(Direction) | wait | wave(Id)
+
+// `chain` is none until the player has waved. A goal stays in `achieved` once it's there.
+pub type Square {
+  pub readonly level: Frozen<Level>,
+  pub readonly people: List<Person>,
+  pub readonly chain: Chain? = none,
+  pub readonly achieved: List<Goal> = [],
+  pub readonly steps: Size = 0,
+}
 
 pub fn Square.new(level: Level) -> Square {
   Square { level: Frozen.of(level), people: level.start }
 }
 
-pub fn Square.is_won(self) -> Bool { @level.ground.tile(@people[you].at) is :gate }
+pub fn Square.has_every_goal(self) -> Bool { @level.goals.all(goal => @achieved.has(goal)) }
 
-// Returns false, and changes nothing, if the way is blocked or the game is over.
-pub fn Square.walk(edit self, direction: Direction) -> Bool {
-  not @is_won() and @step(you, direction)
+pub fn Square.is_won(self) -> Bool {
+  @level.ground.tile(@people[you].at) is :gate and @has_every_goal()
+}
+
+pub fn Square.can_wave_to(self, id: Id) -> Bool {
+  @chain is none
+    and you < id < @people.size
+    and sight.is_clear(@level.ground, @people[you].at, @people[id].at)
+}
+
+pub fn Square.in_air(self) -> List<Wave> {
+  if @chain is some(chain) { copy chain.in_air() } else { [] }
+}
+
+// Returns whose wave this person will answer when the player next steps or waits.
+pub fn Square.choice(self, id: Id) -> Id? { (try @chain).choice(@level.ground, @people, id) }
+
+// Returns false, and changes nothing, if the move isn't possible or the game is over.
+pub fn Square.play(edit self, move: Move) -> Bool {
+  if @is_won() { return false }
+
+  // People react to the waves as they saw them, before anybody moved.
+  before = @people
+  match move {
+    :wave(id) => return @wave_to(id)
+    :walk(direction) => if not @step(you, direction) { return false }
+    :wait => {}
+  }
+
+  if edit @chain is some(chain) { chain.advance(@level.ground, before) }
+  @turn_heads()
+  @achieved = @level.goals.filter(goal => @achieved.has(goal) or @meets(goal))
+  @steps += 1
+  true
+}
+
+// A wave takes no time, so the first answers come with the next step.
+fn Square.wave_to(edit self, id: Id) -> Bool {
+  if not @can_wave_to(id) { return false }
+  @chain = Chain(@people.size, id)
+  true
+}
+
+fn Square.turn_heads(edit self) {
+  for wave in @in_air() {
+    @people[wave.by].facing = @people[wave.by].at.direction_to(@people[wave.meant_for].at)
+  }
+}
+
+fn Square.meets(self, goal: Goal) -> Bool {
+  match goal {
+    :get_wave(id) => @has_waved(id)
+  }
+}
+
+pub fn Square.has_waved(self, id: Id) -> Bool {
+  @chain is some(chain) and chain.waves.any(wave => wave.by == id)
 }
 
 // This is the only way that anybody moves. It returns false if the way is blocked.

@@ -8,10 +8,9 @@ fn screen_after(keys: Str) -> Text {
   frame.text()
 }
 
-test "walking to the gate crosses the square" {
-  key = each("d", "l", "\x1b[C")
-  expect not screen_after(key.repeat(11)).contains("You're across")
-  expect screen_after(key.repeat(12)).contains("You're across")
+test "the arrows, WASD and HJKL all walk" {
+  expect screen_after(each("d", "l", "\x1b[C")) == screen_after("dda")
+  expect screen_after("d") != screen_after("")
 }
 
 test "the edge and the scenery are in the way" {

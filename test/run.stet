@@ -30,8 +30,8 @@ fn main() {
   terminal = Exec.stream(child, :input) else panic("it has no terminal")
   var screen = tui.Pane.new(80, 24, 0)
   wait_for(terminal, edit screen, "Good Morning")
-  terminal.add("d".repeat(12).bytes)
-  wait_for(terminal, edit screen, "across")
+  terminal.add("e".bytes)
+  wait_for(terminal, edit screen, "+")
   terminal.add("q".bytes)
 
   // Read to the end, since it can't end while the terminal's buffer is full.
