@@ -2,23 +2,61 @@
 import ./grid { Direction }
 import ./levels
 import ./person { Id, you }
-import ./square { Square }
+import ./square { Move, Square }
 
 pub type Mode =
   | walking
+  | aiming(Id)   // The player is choosing whom to wave to.
   | looking(Id)  // The board shows what this person can see.
 
-pub type App { pub readonly square: Square, pub readonly mode: Mode = :walking }
+// `notice` says why the last key did nothing.
+pub type App {
+  pub readonly square: Square,
+  pub readonly mode: Mode = :walking,
+  pub readonly notice: Text? = none,
+}
 
 pub fn App.new() -> App { App { square: Square(levels.all[0]) } }
 
-pub fn App.walk(edit self, direction: Direction) {
-  @mode = :walking
-  _ = @square.play(:walk(direction))
+pub fn App.set_mode(edit self, mode: Mode) { (@mode, @notice) = (mode, none) }
+
+pub fn App.play(edit self, move: Move) {
+  @set_mode(:walking)
+  _ = @square.play(move)
 }
 
 // Looks through the next person's eyes, or stops looking after the last.
 pub fn App.look(edit self) {
   next = 1 + if @mode is :looking(id) { id } else { you }
-  @mode = if next < @square.people.size { :looking(next) } else { :walking }
+  @set_mode(if next < @square.people.size { :looking(next) } else { :walking })
+}
+
+// Everybody whom the player could wave to, from left to right.
+fn App.targets(self) -> List<Id> {
+  @square.ids()
+    .filter(id => @square.can_wave_to(id))
+    .sorted_by(id => (@square.people[id].at.x, @square.people[id].at.y))
+}
+
+pub fn App.start_aiming(edit self) {
+  @set_mode(:walking)
+  match @targets().first() {
+    some(first) => @mode = :aiming(first)
+    none => @notice = "There's nobody in sight to wave to from here."
+  }
+}
+
+pub fn App.move_aim(edit self, direction: Direction) {
+  :aiming(id) = @mode else return
+  targets = @targets()
+  position = targets.find(id) else panic("the aim is always on a target")
+  offset = if direction is :east | :south { 1 } else { -1 }
+  @mode = :aiming(targets[(position + offset).floor_mod(targets.size)])
+}
+
+// The square to draw. While the player is aiming, that's how it would be just after the wave.
+pub fn App.preview(self) -> Square {
+  var square = copy @square
+  if @mode is :aiming(id) { _ = square.play(:wave(id)) }
+  square
 }

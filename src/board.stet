@@ -1,5 +1,6 @@
 // Draws a square. Each cell is four columns by two rows, which is about square on a terminal.
 import extra/tui { Frame, Style }
+import ./chain { Wave }
 import ./grid { Cell }
 import ./ground { Tile }
 import ./person { Id, you }
@@ -27,14 +28,20 @@ table sprite(tile: Tile) -> Sprite {
 // Shading on the open ground. Each kind has its own dots too, for a terminal with no colors.
 table Shade | dots: Str | color: u8 | background: u8 {
   in_view   | " +  "    | 73        | 23
+  in_wave   | " :  "    | 179       | 58
 }
 
 const person_colors: List<u8> = [226, 117, 218, 156, 215, 183, 87, 210, 230, 147]
 
-pub fn color_of(id: Id) -> u8 { person_colors[id % person_colors.size] }
+fn color_of(id: Id) -> u8 { person_colors[id % person_colors.size] }
+
+// The colors that this person has on the board.
+pub fn badge_style(id: Id) -> Style {
+  Style { color: :numbered(color_of(id)), background: :numbered(sprite(:paving).background) }
+}
 
 // What to pick out on the board.
-pub type Highlight = nothing | view_of(Id)
+pub type Highlight = waves | view_of(Id)
 
 pub fn draw(edit frame: Frame, square: Square, highlight: Highlight) {
   for cell in grid.cells {
@@ -48,18 +55,46 @@ pub fn draw(edit frame: Frame, square: Square, highlight: Highlight) {
 fn sprite_at(square: Square, cell: Cell, highlight: Highlight) -> Sprite {
   tile = square.level.ground.tile(cell)
   var look = sprite(tile)
-  if not tile.is_tall and shade_at(square, cell, highlight) is some(shade) {
+  if tile.is_walkable and shade_at(square, cell, highlight) is some(shade) {
     look.background = shade.background
     if tile is :paving { (look.bottom, look.color) = (shade.dots, shade.color) }
   }
 
   id = square.people.find_where(somebody => somebody.at == cell) else return look
-  Sprite { top: " o  ", bottom: body(square, id), color: color_of(id), background: look.background }
+  Sprite {
+    top: head(square, id),
+    bottom: body(square, id),
+    color: color_of(id),
+    background: look.background,
+  }
 }
 
 fn shade_at(square: Square, cell: Cell, highlight: Highlight) -> Shade? {
-  :view_of(id) = highlight else return none
-  if sight.can_see(square.level.ground, square.people[id], cell) { :in_view } else { none }
+  match highlight {
+    :view_of(id) => if sight.can_see(square.level.ground, square.people[id], cell) {
+      return :in_view
+    }
+    :waves => if square.in_air().any(wave => reaches(square, wave, cell)) { return :in_wave }
+  }
+
+  none
+}
+
+fn reaches(square: Square, wave: Wave, cell: Cell) -> Bool {
+  from = square.people[wave.by].at
+  sight.is_aimed_at(from, square.people[wave.meant_for].at, cell)
+    and sight.is_clear(square.level.ground, from, cell)
+}
+
+// A raised arm shows a wave, and a question mark shows who is about to answer one.
+fn head(square: Square, id: Id) -> Text {
+  mark = if square.choice(id) is not none { "?" } else { " " }
+  wave = square.in_air().first_where(wave => wave.by == id) else return " o{mark} "
+  if square.people[wave.meant_for].at.x < square.people[id].at.x {
+    "\\o{mark} "
+  } else {
+    " o/{mark}"
+  }
 }
 
 // A person's initial, and an arrow for the way that they're facing.

@@ -20,6 +20,8 @@ pub fn Square.new(level: Level) -> Square {
   Square { level: Frozen.of(level), people: level.start }
 }
 
+pub fn Square.ids(self) -> List<Id> { List.filled_by(@people.size, id => id) }
+
 pub fn Square.has_every_goal(self) -> Bool { @level.goals.all(goal => @achieved.has(goal)) }
 
 pub fn Square.is_won(self) -> Bool {
@@ -38,6 +40,11 @@ pub fn Square.in_air(self) -> List<Wave> {
 
 // Returns whose wave this person will answer when the player next steps or waits.
 pub fn Square.choice(self, id: Id) -> Id? { (try @chain).choice(@level.ground, @people, id) }
+
+// Everybody who is about to answer this person's wave.
+pub fn Square.takers(self, waver: Id) -> List<Id> {
+  @ids().filter(id => @choice(id) == some(waver))
+}
 
 // Returns false, and changes nothing, if the move isn't possible or the game is over.
 pub fn Square.play(edit self, move: Move) -> Bool {

@@ -1,39 +1,84 @@
-// What the screen shows, and what each key does.
+// What the screen shows.
 import extra/term_ui as ui
+import extra/tui { Style }
 import ./app { App }
-import ./board
-import ./grid { Direction }
+import ./board { Highlight }
+import ./keys
+import ./person { you }
+import ./square { Square }
+import ./words
+
+const screen_columns = 80
+const screen_rows = 24
 
 // This runs again after every key or timer, so the state changes only inside a key's handler.
 pub fn show(edit app: App) {
-  ui.panel(app.square.level.title, width: :fit, () => {
-    ui.canvas(width: :fixed(board.columns), height: :fixed(board.rows), (edit frame) => {
-      board.draw(
-        edit frame,
-        app.square,
-        if app.mode is :looking(id) { :view_of(id) } else { :nothing },
-      )
+  ui.with_size((columns, rows) => {
+    if columns < screen_columns or rows < screen_rows {
+      ui.text("Please make the terminal at least {screen_columns} by {screen_rows}.")
+    } else {
+      margins = (Size((columns - screen_columns) / 2), Size((rows - screen_rows) / 2))
+      ui.column(height: :fill, padding: margins, () => {
+        play_screen(app)
+        ui.key_help()
+      })
+    }
+  })
+
+  keys.handle(edit app)
+}
+
+fn play_screen(app: App) {
+  square = app.preview()
+  ui.row(height: :fixed(board.rows + 2), () => {
+    board_panel(
+      square.level.title,
+      square,
+      if app.mode is :looking(id) { :view_of(id) } else { :waves },
+    )
+    ui.panel("Steps: {square.steps}", width: :fill, padding: (1, 0), () => {
+      goal_list(app.square)
+      ui.label("")
+      cast_list(square)
     })
   })
 
-  ui.text(if app.square.is_won() { "You're across!" } else { app.square.level.story })
-
-  if pressed_direction() is some(direction) { app.walk(direction) }
-  if ui.is_pressed(:char('e'), help: "eyes") { app.look() }
-  if ui.is_pressed(:char('q'), help: "quit") { ui.quit() }
-  ui.key_help()
+  ui.column(height: :fill, padding: (1, 0), () => ui.text(message(app, square)))
 }
 
-// The arrows, WASD and HJKL all work.
-fn pressed_direction() -> Direction? {
-  if ui.is_pressed(:up) or is_typed("wk") { return :north }
-  if ui.is_pressed(:down) or is_typed("sj") { return :south }
-  if ui.is_pressed(:left) or is_typed("ah") { return :west }
-  if ui.is_pressed(:right) or is_typed("dl") { return :east }
-  none
+fn message(app: App, square: Square) -> Text {
+  match app.mode {
+    :walking => app.notice else words.narration(square)
+    :aiming(id) => words.aim(square, id)
+    :looking(id) => "{words.name(square, id)} can see a wave from anywhere that's marked +."
+  }
 }
 
-// Returns true when any of these characters is typed.
-fn is_typed(characters: Str) -> Bool {
-  characters.char_list().any(character => ui.is_pressed(:char(character)))
+fn board_panel(title: Str, square: Square, highlight: Highlight) {
+  ui.panel(title, width: :fixed(board.columns + 2), () => {
+    ui.canvas((edit frame) => board.draw(edit frame, square, highlight))
+  })
+}
+
+fn goal_list(square: Square) {
+  goal_line("Wave once", square.chain is not none)
+  for goal in square.level.goals {
+    goal_line(words.goal(square, goal), square.achieved.has(goal))
+  }
+
+  goal_line("Leave by the gate", square.is_won())
+}
+
+fn goal_line(text: Str, is_done: Bool) {
+  if is_done { ui.label("✓ {text}", style: Style { color: :green }) } else { ui.label("· {text}") }
+}
+
+fn cast_list(square: Square) {
+  for id, character in square.level.cast {
+    if id == you { continue }
+    ui.row(gap: 1, () => {
+      ui.label(" {character.initial()} ", style: board.badge_style(id))
+      ui.label(character.name)
+    })
+  }
 }

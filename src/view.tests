@@ -9,7 +9,8 @@ fn screen_after(keys: Str) -> Text {
 }
 
 test "the arrows, WASD and HJKL all walk" {
-  expect screen_after(each("d", "l", "\x1b[C")) == screen_after("dda")
+  expect screen_after(each("d", "l", "\x1b[C")) == screen_after("d")
+  expect screen_after(each("dwas", "lkhj", "\x1b[C\x1b[A\x1b[D\x1b[B")) == screen_after("....")
   expect screen_after("d") != screen_after("")
 }
 
@@ -24,4 +25,19 @@ test "e shows what each person can see, and then stops" {
   expect not screen_after("").contains("+")
   expect screen_after("e").contains("+") and screen_after("e") != screen_after("ee")
   expect screen_after("eee") == screen_after("")
+}
+
+test "aiming shows who would take the wave, and can be called off" {
+  expect screen_after("ww ").contains("Wave to Ada? Ada and Bruno would take it")
+  expect screen_after("ww " + each("d", "\t", "a")).contains("Wave to Bruno?")
+  expect screen_after("ww dd") == screen_after("ww ")
+  expect screen_after("ww \x1b") == screen_after("ww")
+}
+
+test "a wave is told beat by beat, and its goals are ticked off" {
+  expect screen_after("ww  ").contains("You wave to Ada. Ada and Bruno wonder: was that for me?")
+  expect screen_after("ww  ").contains("· Make Ada wave")
+  expect screen_after("ww   ").contains("Ada waves back at you. Bruno waves back at you.")
+  expect screen_after("ww   ").contains("✓ Make Ada wave")
+  expect screen_after("ww  ssdddddddddddd").contains("You're across, in 16 steps!")
 }

@@ -1,0 +1,48 @@
+// What each key does. A key that's given `help` is listed on the bottom row.
+import extra/term_ui as ui
+import ./app { App }
+import ./grid { Direction }
+import ./person { Id }
+
+pub fn handle(edit app: App) {
+  match app.mode {
+    :walking | :looking(_) => handle_walking(edit app)
+    :aiming(target) => handle_aiming(edit app, target)
+  }
+
+  if ui.is_pressed(:char('q'), help: "quit") { ui.quit() }
+}
+
+fn handle_walking(edit app: App) {
+  if pressed_direction() is some(direction) { app.play(:walk(direction)) }
+  if app.square.chain is none {
+    if ui.is_pressed(:char(' '), help: "wave") { app.start_aiming() }
+    if ui.is_pressed(:char('.'), help: "wait") { app.play(:wait) }
+  } else if ui.is_pressed(:char(' '), help: "wait") or is_typed(".") {
+    app.play(:wait)
+  }
+
+  if ui.is_pressed(:char('e'), help: "eyes") { app.look() }
+  if ui.is_pressed(:escape) { app.set_mode(:walking) }
+}
+
+fn handle_aiming(edit app: App, target: Id) {
+  if ui.is_pressed(:char(' '), help: "wave") or ui.is_pressed(:enter) { app.play(:wave(target)) }
+  if ui.is_pressed(:tab, help: "somebody else") { app.move_aim(:east) }
+  if pressed_direction() is some(direction) { app.move_aim(direction) }
+  if ui.is_pressed(:escape, help: "not yet") { app.set_mode(:walking) }
+}
+
+// The arrows, WASD and HJKL all work.
+fn pressed_direction() -> Direction? {
+  if ui.is_pressed(:up) or is_typed("wk") { return :north }
+  if ui.is_pressed(:down) or is_typed("sj") { return :south }
+  if ui.is_pressed(:left) or is_typed("ah") { return :west }
+  if ui.is_pressed(:right) or is_typed("dl") { return :east }
+  none
+}
+
+// Returns true when any of these characters is typed.
+fn is_typed(characters: Str) -> Bool {
+  characters.char_list().any(character => ui.is_pressed(:char(character)))
+}
