@@ -1,4 +1,5 @@
 // The state of the interface, and what the player can do to it.
+import ./attempt { Attempt }
 import ./grid { Direction }
 import ./levels
 import ./person { Id, you }
@@ -11,31 +12,41 @@ pub type Mode =
 
 // `notice` says why the last key did nothing.
 pub type App {
-  pub readonly square: Square,
+  pub readonly attempt: Attempt,
   pub readonly mode: Mode = :walking,
   pub readonly notice: Text? = none,
 }
 
-pub fn App.new() -> App { App { square: Square(levels.all[0]) } }
+pub fn App.new() -> App { App { attempt: Attempt(levels.all[0]) } }
 
 pub fn App.set_mode(edit self, mode: Mode) { (@mode, @notice) = (mode, none) }
 
 pub fn App.play(edit self, move: Move) {
   @set_mode(:walking)
-  _ = @square.play(move)
+  @attempt.play(move)
+}
+
+pub fn App.undo(edit self) {
+  @set_mode(:walking)
+  @attempt.undo()
+}
+
+pub fn App.restart(edit self) {
+  @set_mode(:walking)
+  @attempt.restart()
 }
 
 // Looks through the next person's eyes, or stops looking after the last.
 pub fn App.look(edit self) {
   next = 1 + if @mode is :looking(id) { id } else { you }
-  @set_mode(if next < @square.people.size { :looking(next) } else { :walking })
+  @set_mode(if next < @attempt.now.people.size { :looking(next) } else { :walking })
 }
 
 // Everybody whom the player could wave to, from left to right.
 fn App.targets(self) -> List<Id> {
-  @square.ids()
-    .filter(id => @square.can_wave_to(id))
-    .sorted_by(id => (@square.people[id].at.x, @square.people[id].at.y))
+  @attempt.now.ids()
+    .filter(id => @attempt.now.can_wave_to(id))
+    .sorted_by(id => (@attempt.now.people[id].at.x, @attempt.now.people[id].at.y))
 }
 
 pub fn App.start_aiming(edit self) {
@@ -56,7 +67,7 @@ pub fn App.move_aim(edit self, direction: Direction) {
 
 // The square to draw. While the player is aiming, that's how it would be just after the wave.
 pub fn App.preview(self) -> Square {
-  var square = copy @square
+  var square = copy @attempt.now
   if @mode is :aiming(id) { _ = square.play(:wave(id)) }
   square
 }

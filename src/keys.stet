@@ -15,7 +15,7 @@ pub fn handle(edit app: App) {
 
 fn handle_walking(edit app: App) {
   if pressed_direction() is some(direction) { app.play(:walk(direction)) }
-  if app.square.chain is none {
+  if app.attempt.now.chain is none {
     if ui.is_pressed(:char(' '), help: "wave") { app.start_aiming() }
     if ui.is_pressed(:char('.'), help: "wait") { app.play(:wait) }
   } else if ui.is_pressed(:char(' '), help: "wait") or is_typed(".") {
@@ -23,6 +23,8 @@ fn handle_walking(edit app: App) {
   }
 
   if ui.is_pressed(:char('e'), help: "eyes") { app.look() }
+  if ui.is_pressed(:char('u'), help: "undo") or ui.is_pressed(:backspace) { app.undo() }
+  if ui.is_pressed(:char('r'), help: "restart") { app.restart() }
   if ui.is_pressed(:escape) { app.set_mode(:walking) }
 }
 

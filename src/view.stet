@@ -37,7 +37,7 @@ fn play_screen(app: App) {
       if app.mode is :looking(id) { :view_of(id) } else { :waves },
     )
     ui.panel("Steps: {square.steps}", width: :fill, padding: (1, 0), () => {
-      goal_list(app.square)
+      goal_list(app.attempt.now)
       ui.label("")
       cast_list(square)
     })

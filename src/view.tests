@@ -41,3 +41,14 @@ test "a wave is told beat by beat, and its goals are ticked off" {
   expect screen_after("ww   ").contains("✓ Make Ada wave")
   expect screen_after("ww  ssdddddddddddd").contains("You're across, in 16 steps!")
 }
+
+test "undo takes back a step, a beat of the chain or the wave itself" {
+  expect screen_after("ww  ddu") == screen_after("ww  d")
+  expect screen_after("ww  du") == screen_after("ww  ")
+  expect screen_after("ww  u") == screen_after("ww")
+  expect screen_after("u") == screen_after("")
+}
+
+test "a bump leaves nothing to undo" { expect screen_after("wau") == screen_after("") }
+
+test "restart puts everybody back" { expect screen_after("ww  ddr") == screen_after("") }

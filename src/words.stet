@@ -39,7 +39,7 @@ pub fn narration(square: Square) -> Text {
   chain = square.chain else return square.level.story
   if chain.is_over() {
     if square.has_every_goal() { return "The waving has died down. Head for the gate." }
-    return "The waving has died down, and you've had your one wave."
+    return "The waving has died down, and you've had your one wave. Undo with u, or restart with r."
   }
 
   "{chain.in_air().map(wave => action(square, wave)).join(" ")} {doubts(square)}"
