@@ -3,12 +3,14 @@ import ./attempt { Attempt }
 import ./grid { Direction }
 import ./levels
 import ./person { Id, you }
+import ./replay { Replay }
 import ./square { Move, Square }
 
 pub type Mode =
   | walking
   | aiming(Id)   // The player is choosing whom to wave to.
   | looking(Id)  // The board shows what this person can see.
+  | replaying(Replay)
 
 // `notice` says why the last key did nothing.
 pub type App {
@@ -19,7 +21,7 @@ pub type App {
 
 pub fn App.new() -> App { App { attempt: Attempt(levels.all[0]) } }
 
-pub fn App.set_mode(edit self, mode: Mode) { (@mode, @notice) = (mode, none) }
+pub fn App.set_mode(edit self, take mode: Mode) { (@mode, @notice) = (mode, none) }
 
 pub fn App.play(edit self, move: Move) {
   @set_mode(:walking)
@@ -70,4 +72,12 @@ pub fn App.preview(self) -> Square {
   var square = copy @attempt.now
   if @mode is :aiming(id) { _ = square.play(:wave(id)) }
   square
+}
+
+pub fn App.start_replay(edit self) {
+  if Replay.of(@attempt) is some(replay) { @set_mode(:replaying(replay)) }
+}
+
+pub fn App.edit_replay(edit self, change: fn(edit Replay)) {
+  if edit @mode is :replaying(replay) { change(edit replay) }
 }

@@ -41,7 +41,7 @@ pub fn badge_style(id: Id) -> Style {
 }
 
 // What to pick out on the board.
-pub type Highlight = waves | view_of(Id)
+pub type Highlight = waves | view_of(Id) | meaning_of(Wave)
 
 pub fn draw(edit frame: Frame, square: Square, highlight: Highlight) {
   for cell in grid.cells {
@@ -50,6 +50,31 @@ pub fn draw(edit frame: Frame, square: Square, highlight: Highlight) {
     frame.put(cell.x * cell_columns, cell.y * cell_rows, look.top, style)
     frame.put(cell.x * cell_columns, cell.y * cell_rows + 1, look.bottom, style)
   }
+
+  if highlight is :meaning_of(wave) { draw_meaning(edit frame, square, wave) }
+}
+
+// Draws a dotted line from the waver to the one that they meant, who is put in brackets.
+fn draw_meaning(edit frame: Frame, square: Square, wave: Wave) {
+  (from, to) = (square.people[wave.by].at, square.people[wave.meant_for].at)
+  (across, down) = ((to.x - from.x) * cell_columns, (to.y - from.y) * cell_rows)
+  dots = max(across.abs() / 2, down.abs())
+  for dot in 1..dots {
+    column = from.x * cell_columns + 1 + (2 * across * dot + dots).floor_div(2 * dots)
+    row = from.y * cell_rows + 1 + (2 * down * dot + dots).floor_div(2 * dots)
+    cell = Cell { x: column / cell_columns, y: row / cell_rows }
+    if not square.people.any(somebody => somebody.at == cell) {
+      frame.put(column, row, "•", marker_style(square, cell, wave))
+    }
+  }
+
+  frame.put(to.x * cell_columns, to.y * cell_rows + 1, "[", marker_style(square, to, wave))
+  frame.put(to.x * cell_columns + 3, to.y * cell_rows + 1, "]", marker_style(square, to, wave))
+}
+
+fn marker_style(square: Square, cell: Cell, wave: Wave) -> Style {
+  background = sprite_at(square, cell, :meaning_of(wave)).background
+  Style { color: :numbered(231), background: :numbered(background), bold: true }
 }
 
 fn sprite_at(square: Square, cell: Cell, highlight: Highlight) -> Sprite {
@@ -62,7 +87,7 @@ fn sprite_at(square: Square, cell: Cell, highlight: Highlight) -> Sprite {
 
   id = square.people.find_where(somebody => somebody.at == cell) else return look
   Sprite {
-    top: head(square, id),
+    top: head(square, id, highlight),
     bottom: body(square, id),
     color: color_of(id),
     background: look.background,
@@ -74,6 +99,7 @@ fn shade_at(square: Square, cell: Cell, highlight: Highlight) -> Shade? {
     :view_of(id) => if sight.can_see(square.level.ground, square.people[id], cell) {
       return :in_view
     }
+    :meaning_of(wave) => if reaches(square, wave, cell) { return :in_wave }
     :waves => if square.in_air().any(wave => reaches(square, wave, cell)) { return :in_wave }
   }
 
@@ -87,9 +113,11 @@ fn reaches(square: Square, wave: Wave, cell: Cell) -> Bool {
 }
 
 // A raised arm shows a wave, and a question mark shows who is about to answer one.
-fn head(square: Square, id: Id) -> Text {
-  mark = if square.choice(id) is not none { "?" } else { " " }
-  wave = square.in_air().first_where(wave => wave.by == id) else return " o{mark} "
+fn head(square: Square, id: Id, highlight: Highlight) -> Text {
+  shown: List<Wave> = if highlight is :meaning_of(only) { [only] } else { square.in_air() }
+  choice = square.choice(id)
+  mark = if shown.any(wave => choice == some(wave.by)) { "?" } else { " " }
+  wave = shown.first_where(wave => wave.by == id) else return " o{mark} "
   if square.people[wave.meant_for].at.x < square.people[id].at.x {
     "\\o{mark} "
   } else {

@@ -4,10 +4,14 @@ import ./app { App }
 import ./grid { Direction }
 import ./person { Id }
 
+// How long the replay shows each wave.
+const scene_time = 2500ms
+
 pub fn handle(edit app: App) {
   match app.mode {
     :walking | :looking(_) => handle_walking(edit app)
     :aiming(target) => handle_aiming(edit app, target)
+    :replaying(replay) => handle_replay(edit app, replay.is_playing)
   }
 
   if ui.is_pressed(:char('q'), help: "quit") { ui.quit() }
@@ -22,6 +26,10 @@ fn handle_walking(edit app: App) {
     app.play(:wait)
   }
 
+  if app.attempt.now.chain is not none and ui.is_pressed(:char('v'), help: "replay") {
+    app.start_replay()
+  }
+
   if ui.is_pressed(:char('e'), help: "eyes") { app.look() }
   if ui.is_pressed(:char('u'), help: "undo") or ui.is_pressed(:backspace) { app.undo() }
   if ui.is_pressed(:char('r'), help: "restart") { app.restart() }
@@ -33,6 +41,24 @@ fn handle_aiming(edit app: App, target: Id) {
   if ui.is_pressed(:tab, help: "somebody else") { app.move_aim(:east) }
   if pressed_direction() is some(direction) { app.move_aim(direction) }
   if ui.is_pressed(:escape, help: "not yet") { app.set_mode(:walking) }
+}
+
+fn handle_replay(edit app: App, is_playing: Bool) {
+  if is_playing and ui.every("replay", scene_time) {
+    app.edit_replay((edit replay) => replay.tick())
+  }
+
+  if ui.is_pressed(:char(' '), help: if is_playing { "pause" } else { "play" }) {
+    app.edit_replay((edit replay) => replay.toggle())
+  }
+
+  if ui.is_pressed(:left, help: "earlier") { app.edit_replay((edit replay) => replay.step(false)) }
+  if ui.is_pressed(:right, help: "later") { app.edit_replay((edit replay) => replay.step(true)) }
+  if pressed_direction() is some(direction) {
+    app.edit_replay((edit replay) => replay.step(direction is :east | :south))
+  }
+
+  if ui.is_pressed(:escape, help: "back") or is_typed("v") { app.set_mode(:walking) }
 }
 
 // The arrows, WASD and HJKL all work.

@@ -88,6 +88,10 @@ pub fn Square.has_waved(self, id: Id) -> Bool {
   @chain is some(chain) and chain.waves.any(wave => wave.by == id)
 }
 
+pub fn Square.has_answered(self, id: Id, waver: Id) -> Bool {
+  @chain is some(chain) and chain.waves.has(Wave { by: id, meant_for: waver })
+}
+
 // This is the only way that anybody moves. It returns false if the way is blocked.
 fn Square.step(edit self, id: Id, direction: Direction) -> Bool {
   to = @people[id].at.next(direction) else return false

@@ -5,6 +5,7 @@ import ./app { App }
 import ./board { Highlight }
 import ./keys
 import ./person { you }
+import ./replay { Replay }
 import ./square { Square }
 import ./words
 
@@ -19,7 +20,13 @@ pub fn show(edit app: App) {
     } else {
       margins = (Size((columns - screen_columns) / 2), Size((rows - screen_rows) / 2))
       ui.column(height: :fill, padding: margins, () => {
-        play_screen(app)
+        match app.mode {
+          :walking => play_screen(app, :waves, app.notice else words.narration(app.attempt.now))
+          :aiming(id) => play_screen(app, :waves, words.aim(app.preview(), id))
+          :looking(id) => play_screen(app, :view_of(id), words.view(app.attempt.now, id))
+          :replaying(replay) => replay_screen(replay)
+        }
+
         ui.key_help()
       })
     }
@@ -28,36 +35,65 @@ pub fn show(edit app: App) {
   keys.handle(edit app)
 }
 
-fn play_screen(app: App) {
-  square = app.preview()
-  ui.row(height: :fixed(board.rows + 2), () => {
-    board_panel(
-      square.level.title,
-      square,
-      if app.mode is :looking(id) { :view_of(id) } else { :waves },
-    )
-    ui.panel("Steps: {square.steps}", width: :fill, padding: (1, 0), () => {
-      goal_list(app.attempt.now)
+fn play_screen(app: App, highlight: Highlight, message: Str) {
+  square = app.attempt.now
+  board_screen(
+    square.level.title,
+    app.preview(),
+    highlight,
+    message,
+    "Steps: {square.steps}",
+    () => {
+      goal_list(square)
       ui.label("")
       cast_list(square)
+    },
+  )
+}
+
+fn replay_screen(replay: Replay) {
+  scene = replay.scene()
+  title = "Wave {replay.position + 1} of {replay.scenes.size}"
+  message = words.reveal_wave(scene.square, scene.wave)
+  board_screen(
+    "Replay",
+    scene.square,
+    :meaning_of(scene.wave),
+    message,
+    title,
+    () => wave_list(replay),
+  )
+}
+
+// The board, with a panel to its right and a message below.
+fn board_screen(
+  title: Str,
+  square: Square,
+  highlight: Highlight,
+  message: Str,
+  side_title: Str,
+  side: fn(),
+) {
+  ui.row(height: :fixed(board.rows + 2), () => {
+    ui.panel(title, width: :fixed(board.columns + 2), () => {
+      ui.canvas((edit frame) => board.draw(edit frame, square, highlight))
     })
+
+    ui.panel(side_title, width: :fill, padding: (1, 0), side)
   })
 
-  ui.column(height: :fill, padding: (1, 0), () => ui.text(message(app, square)))
+  ui.column(height: :fill, padding: (1, 0), () => ui.text(message))
 }
 
-fn message(app: App, square: Square) -> Text {
-  match app.mode {
-    :walking => app.notice else words.narration(square)
-    :aiming(id) => words.aim(square, id)
-    :looking(id) => "{words.name(square, id)} can see a wave from anywhere that's marked +."
+// Shows the page of waves that has the current one.
+fn wave_list(replay: Replay) {
+  first = replay.position - replay.position % board.rows
+  for position in first..min(first + board.rows, replay.scenes.size) {
+    scene = replay.scenes[position]
+    line =
+      "{words.name(scene.square, scene.wave.by)} → {words.name(scene.square, scene.wave.meant_for)}"
+    ui.label(line, style: Style { reverse: position == replay.position })
   }
-}
-
-fn board_panel(title: Str, square: Square, highlight: Highlight) {
-  ui.panel(title, width: :fixed(board.columns + 2), () => {
-    ui.canvas((edit frame) => board.draw(edit frame, square, highlight))
-  })
 }
 
 fn goal_list(square: Square) {

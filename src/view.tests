@@ -4,8 +4,11 @@
 fn screen_after(keys: Str) -> Text {
   var app = App.new(), session = ui.Session.new((80, 24))
   session.send_keys(keys)
-  frame = session.render((edit provider) => with ui.View = edit provider { show(edit app) })
-  frame.text()
+  render(edit session, edit app)
+}
+
+fn render(edit session: ui.Session, edit app: App) -> Text {
+  session.render((edit provider) => with ui.View = edit provider { show(edit app) }).text()
 }
 
 test "the arrows, WASD and HJKL all walk" {
@@ -52,3 +55,31 @@ test "undo takes back a step, a beat of the chain or the wave itself" {
 test "a bump leaves nothing to undo" { expect screen_after("wau") == screen_after("") }
 
 test "restart puts everybody back" { expect screen_after("ww  ddr") == screen_after("") }
+
+test "the replay shows whom each wave was meant for, and who took it by mistake" {
+  first = screen_after("ww  ddv")
+  expect first.contains("Wave 1 of 3") and first.contains("[A←]") and first.contains("•")
+  expect first.contains("Your wave was meant for Ada, who was right to take it.")
+  expect first.contains("Bruno took it by mistake.")
+
+  second = screen_after("ww  ddv" + each("d", "\x1b[C", "ddda"))
+  expect second.contains("Ada's wave was meant for you.") and second.contains("[@ ]")
+  expect second.contains("Nobody took it by mistake.")
+}
+
+test "the replay needs a wave, and leaves the game as it was" {
+  expect screen_after("v") == screen_after("")
+  expect screen_after("ww  ddvdd" + each("v", "\x1b")) == screen_after("ww  dd")
+}
+
+test "the replay plays by itself, stops at the end and can be played again" {
+  var app = App.new(), session = ui.Session.new((80, 24))
+  session.send_keys("ww  ddv")
+  for wave in [1, 2, 3, 3] {
+    expect render(edit session, edit app).contains("Wave {wave} of 3")
+    session.advance(2500ms)
+  }
+
+  session.send_keys(" ")
+  expect render(edit session, edit app).contains("Wave 1 of 3")
+}

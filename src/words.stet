@@ -2,6 +2,7 @@
 import ./chain { Wave }
 import ./level { Goal }
 import ./person { Id, you }
+import ./sight
 import ./square { Square }
 
 pub fn name(square: Square, id: Id) -> Text { square.level.cast[id].name }
@@ -29,6 +30,39 @@ pub fn aim(preview: Square, target: Id) -> Text {
   takers = preview.takers(you)
   outcome = if takers.is_empty() { "Nobody" } else { names(preview, takers) }
   "Wave to {name(preview, target)}? {outcome} would take it for their own."
+}
+
+pub fn view(square: Square, id: Id) -> Text {
+  "{name(square, id)} can see a wave from anywhere that's marked +."
+}
+
+// Says whom a wave was meant for, and who took it.
+pub fn reveal_wave(square: Square, wave: Wave) -> Text {
+  owner = if wave.by == you { "Your" } else { "{name(square, wave.by)}'s" }
+  takers = square.takers(wave.by)
+  mistaken = takers.filter(id => id != wave.meant_for)
+  reception = if wave.meant_for == you {
+    ""
+  } else if takers.has(wave.meant_for) {
+    ", who was right to take it"
+  } else {
+    ", who {excuse(square, wave)}"
+  }
+
+  mistake = if mistaken.is_empty() { "Nobody" } else { names(square, mistaken) }
+  "{owner} wave was meant for {object(square, wave.meant_for)}{reception}.\n{mistake} took it by mistake."
+}
+
+// Why a wave wasn't answered by the person that it was meant for.
+fn excuse(square: Square, wave: Wave) -> Text {
+  id = wave.meant_for
+  if not sight.can_see(square.level.ground, square.people[id], square.people[wave.by].at) {
+    return "never saw it"
+  }
+
+  if square.has_answered(id, wave.by) { return "had already answered {object(square, wave.by)}" }
+  rival = square.choice(id) else panic("somebody who could answer a wave answers one")
+  "chose {name(square, rival)}'s wave over it"
 }
 
 pub fn narration(square: Square) -> Text {

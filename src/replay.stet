@@ -1,0 +1,47 @@
+// Goes back over a chain one wave at a time, to show whom each was meant for.
+import ./attempt { Attempt }
+import ./chain { Wave }
+import ./square { Square }
+
+// A wave, and the square as it was while that wave was in the air.
+pub data Scene { square: Frozen<Square>, wave: Wave }
+
+pub type Replay {
+  pub readonly scenes: List<Scene>,
+  pub readonly position: Size = 0,
+  pub readonly is_playing: Bool = true,
+} where position < scenes.size
+
+// Returns none if the player hasn't waved.
+pub fn Replay.of(attempt: Attempt) -> Replay? {
+  var scenes = List<Scene>()
+  for square in attempt.past + [Frozen.of(attempt.now)] {
+    // No wave stays in the air for two moments, so none is shown twice.
+    for wave in square.in_air() { scenes.push(Scene { square, wave }) }
+  }
+
+  if scenes.is_empty() { none } else { Replay { scenes } }
+}
+
+pub fn Replay.scene(self) -> Scene { @scenes[@position] }
+
+fn Replay.is_at_end(self) -> Bool { @position == @scenes.size - 1 }
+
+// Moves on by itself, and stops at the last wave.
+pub fn Replay.tick(edit self) {
+  if not @is_at_end() { @position += 1 }
+  if @is_at_end() { @is_playing = false }
+}
+
+// Stepping by hand pauses the replay.
+pub fn Replay.step(edit self, is_forward: Bool) {
+  @is_playing = false
+  if is_forward and not @is_at_end() { @position += 1 }
+  if not is_forward and @position > 0 { @position -= 1 }
+}
+
+// At the end, this plays it again from the start.
+pub fn Replay.toggle(edit self) {
+  if not @is_playing and @is_at_end() { @position = 0 }
+  @is_playing = not @is_playing
+}
