@@ -20,7 +20,7 @@ pub fn cast(name: Str, role: Role, facing: Direction) -> Character {
 // Returns a level whose map starts with these rows, and is paving below them.
 pub fn level_with(top_rows: Str, others: [Character]) -> Level {
   paving = " .".repeat(grid.cells.size - top_rows.words().count())
-  Level(title: "Test", story: "", map: "{top_rows}{paving}", others: others)
+  Level(title: "Test", story: "", tip: "", par: 0, map: "{top_rows}{paving}", others: others)
 }
 
 // A script has a letter for each move: u, d, l or r to walk, a dot to wait, or somebody's initial

@@ -19,6 +19,8 @@ pub fn Character.initial(self) -> Char { Char(@name[0]) }
 pub data Level {
   title: Text,
   story: Text,
+  tip: Text,
+  par: Size,  // The fewest steps that it can be won in.
   ground: Ground,
   cast: List<Character>,
   start: List<Person>,
@@ -27,7 +29,14 @@ pub data Level {
 
 // `map` has a symbol for each cell, with spaces between them. The player is `@`. The maps are part
 // of the program, so a mistake in one is a panic, which stops the build.
-pub fn Level.new(title: Str, story: Str, map: Str, others: [Character]) -> Level {
+pub fn Level.new(
+  title: Str,
+  story: Str,
+  tip: Str,
+  par: Size,
+  map: Str,
+  others: [Character],
+) -> Level {
   symbols = map.char_list().filter(symbol => not symbol.is_space())
   if symbols.size != grid.cells.size { panic("the map is the wrong size") }
 
@@ -39,7 +48,7 @@ pub fn Level.new(title: Str, story: Str, map: Str, others: [Character]) -> Level
   }
 
   ground = Ground(symbols.map(symbol => tile_under(symbol, others)))
-  Level { title, story, ground, cast, start, goals: goals_for(cast) }
+  Level { title, story, tip, par, ground, cast, start, goals: goals_for(cast) }
 }
 
 // The goals follow from who is in the square.

@@ -28,6 +28,11 @@ pub fn Square.is_won(self) -> Bool {
   @level.ground.tile(@people[you].at) is :gate and @has_every_goal()
 }
 
+// Returns whether the chain has ended without doing what some goal needs.
+pub fn Square.is_hopeless(self) -> Bool {
+  @chain is some(chain) and chain.is_over() and not @has_every_goal()
+}
+
 pub fn Square.can_wave_to(self, id: Id) -> Bool {
   @chain is none
     and you < id < @people.size

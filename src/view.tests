@@ -22,7 +22,7 @@ test "the edge and the scenery are in the way" {
   expect screen_after("ss") == screen_after("s")
 }
 
-test "people are in the way too" { expect screen_after("wwdddddd") == screen_after("wwddddd") }
+test "people are in the way too" { expect screen_after("dwwwddddd") == screen_after("dwwwdddd") }
 
 test "e shows what each person can see, and then stops" {
   expect not screen_after("").contains("+")

@@ -71,10 +71,11 @@ pub fn narration(square: Square) -> Text {
   }
 
   chain = square.chain else return square.level.story
-  if chain.is_over() {
-    if square.has_every_goal() { return "The waving has died down. Head for the gate." }
+  if square.is_hopeless() {
     return "The waving has died down, and you've had your one wave. Undo with u, or restart with r."
   }
+
+  if chain.is_over() { return "The waving has died down. Head for the gate." }
 
   "{chain.in_air().map(wave => action(square, wave)).join(" ")} {doubts(square)}"
 }
