@@ -6,16 +6,22 @@ import ./person { Id, you }
 import ./replay { Replay }
 import ./square { Move, Square }
 
+pub type LevelId = Int where 0 <= it < levels.all.size
+
 pub type Mode =
+  | choosing(LevelId)  // The menu is open, with this square selected.
   | walking
   | aiming(Id)   // The player is choosing whom to wave to.
   | looking(Id)  // The board shows what this person can see.
   | replaying(Replay)
 
-// `notice` says why the last key did nothing.
+// `notice` is shown in place of the narration until the next key. `best_steps` has the fewest steps
+// that each square has been won in.
 pub type App {
+  pub readonly level_id: LevelId = 0,
+  pub readonly best_steps: Map<LevelId, Size> = Map(),
   pub readonly attempt: Attempt,
-  pub readonly mode: Mode = :walking,
+  pub readonly mode: Mode = :choosing(0),
   pub readonly notice: Text? = none,
 }
 
@@ -26,6 +32,40 @@ pub fn App.set_mode(edit self, take mode: Mode) { (@mode, @notice) = (mode, none
 pub fn App.play(edit self, move: Move) {
   @set_mode(:walking)
   @attempt.play(move)
+  if @attempt.now.is_won() {
+    edit best = @best_steps.get_or_insert(@level_id, @attempt.now.steps)
+    best = min(best, @attempt.now.steps)
+  }
+}
+
+pub fn App.show_tip(edit self) {
+  @set_mode(:walking)
+  @notice = "Tip: {@attempt.now.level.tip}"
+}
+
+pub fn App.move_selection(edit self, direction: Direction) {
+  :choosing(id) = @mode else return
+  @mode = :choosing(neighbor(id, levels.all.size, direction))
+}
+
+// Going back to a square that isn't finished carries on from where the player left it.
+pub fn App.enter_level(edit self, id: LevelId) {
+  if id != @level_id or @attempt.now.is_won() { @attempt = Attempt(levels.all[id]) }
+  @level_id = id
+  @set_mode(:walking)
+}
+
+// After the last square, this goes back to the menu.
+pub fn App.next_level(edit self) {
+  match LevelId.of(@level_id + 1) {
+    some(next) => @enter_level(next)
+    none => @set_mode(:choosing(@level_id))
+  }
+}
+
+// The next position in a list that wraps around. Right and down go forward.
+fn neighbor(position: Size, count: Size, direction: Direction) -> Size {
+  (position + if direction is :east | :south { 1 } else { -1 }).floor_mod(count)
 }
 
 pub fn App.undo(edit self) {
@@ -63,8 +103,7 @@ pub fn App.move_aim(edit self, direction: Direction) {
   :aiming(id) = @mode else return
   targets = @targets()
   position = targets.find(id) else panic("the aim is always on a target")
-  offset = if direction is :east | :south { 1 } else { -1 }
-  @mode = :aiming(targets[(position + offset).floor_mod(targets.size)])
+  @mode = :aiming(targets[neighbor(position, targets.size, direction)])
 }
 
 // The square to draw. While the player is aiming, that's how it would be just after the wave.

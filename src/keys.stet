@@ -1,6 +1,6 @@
 // What each key does. A key that's given `help` is listed on the bottom row.
 import extra/term_ui as ui
-import ./app { App }
+import ./app { App, LevelId }
 import ./grid { Direction }
 import ./person { Id }
 
@@ -9,12 +9,38 @@ const scene_time = 2500ms
 
 pub fn handle(edit app: App) {
   match app.mode {
-    :walking | :looking(_) => handle_walking(edit app)
+    :choosing(id) => handle_menu(edit app, id)
+    :walking | :looking(_) => handle_square(edit app)
     :aiming(target) => handle_aiming(edit app, target)
     :replaying(replay) => handle_replay(edit app, replay.is_playing)
   }
 
   if ui.is_pressed(:char('q'), help: "quit") { ui.quit() }
+}
+
+fn handle_menu(edit app: App, id: LevelId) {
+  if pressed_direction() is some(direction) { app.move_selection(direction) }
+  if ui.is_pressed(:enter, help: "play") or is_typed(" ") { app.enter_level(id) }
+}
+
+fn handle_square(edit app: App) {
+  if app.attempt.now.is_won() {
+    if ui.is_pressed(:enter, help: "go on") { app.next_level() }
+  } else {
+    handle_walking(edit app)
+  }
+
+  if app.attempt.now.chain is not none and ui.is_pressed(:char('v'), help: "replay") {
+    app.start_replay()
+  }
+
+  if ui.is_pressed(:char('u'), help: "undo") or ui.is_pressed(:backspace) { app.undo() }
+  if ui.is_pressed(:char('r'), help: "restart") { app.restart() }
+  if app.mode is :looking(_) {
+    if ui.is_pressed(:escape, help: "back") { app.set_mode(:walking) }
+  } else if ui.is_pressed(:escape, help: "menu") {
+    app.set_mode(:choosing(app.level_id))
+  }
 }
 
 fn handle_walking(edit app: App) {
@@ -26,14 +52,8 @@ fn handle_walking(edit app: App) {
     app.play(:wait)
   }
 
-  if app.attempt.now.chain is not none and ui.is_pressed(:char('v'), help: "replay") {
-    app.start_replay()
-  }
-
   if ui.is_pressed(:char('e'), help: "eyes") { app.look() }
-  if ui.is_pressed(:char('u'), help: "undo") or ui.is_pressed(:backspace) { app.undo() }
-  if ui.is_pressed(:char('r'), help: "restart") { app.restart() }
-  if ui.is_pressed(:escape) { app.set_mode(:walking) }
+  if ui.is_pressed(:char('t'), help: "tip") { app.show_tip() }
 }
 
 fn handle_aiming(edit app: App, target: Id) {

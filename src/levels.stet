@@ -26,7 +26,7 @@ const good_morning = Level(
 
 const behind_you = Level(
   title: "Behind You",
-  story: "Cleo and Dev are on opposite sides of the square, and no wave is wide enough for both. But somebody who waves back at you may catch whoever is behind you.",
+  story: "Cleo and Dev are on opposite sides of the square. Luckily, somebody who waves back at you may catch whoever is behind you.",
   tip: "Stand between them and wave to one. The answer is aimed at where you are after your next step, so press space to stay put.",
   par: 13,
   map: """

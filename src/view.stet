@@ -4,6 +4,7 @@ import extra/tui { Style }
 import ./app { App }
 import ./board { Highlight }
 import ./keys
+import ./menu
 import ./person { you }
 import ./replay { Replay }
 import ./square { Square }
@@ -21,6 +22,7 @@ pub fn show(edit app: App) {
       margins = (Size((columns - screen_columns) / 2), Size((rows - screen_rows) / 2))
       ui.column(height: :fill, padding: margins, () => {
         match app.mode {
+          :choosing(id) => menu.show(app, id)
           :walking => play_screen(app, :waves, app.notice else words.narration(app.attempt.now))
           :aiming(id) => play_screen(app, :waves, words.aim(app.preview(), id))
           :looking(id) => play_screen(app, :view_of(id), words.view(app.attempt.now, id))
@@ -42,7 +44,7 @@ fn play_screen(app: App, highlight: Highlight, message: Str) {
     app.preview(),
     highlight,
     message,
-    "Steps: {square.steps}",
+    "Steps: {square.steps} (par {square.level.par})",
     () => {
       goal_list(square)
       ui.label("")

@@ -1,7 +1,11 @@
 // A Session runs the view with no terminal.
 
-// Returns the text on the screen after these keys are typed.
-fn screen_after(keys: Str) -> Text {
+import ./levels
+
+// Returns the text on the screen after these keys are typed in the first square.
+fn screen_after(keys: Str) -> Text { screen_from_menu("\r{keys}") }
+
+fn screen_from_menu(keys: Str) -> Text {
   var app = App.new(), session = ui.Session.new((80, 24))
   session.send_keys(keys)
   render(edit session, edit app)
@@ -74,7 +78,7 @@ test "the replay needs a wave, and leaves the game as it was" {
 
 test "the replay plays by itself, stops at the end and can be played again" {
   var app = App.new(), session = ui.Session.new((80, 24))
-  session.send_keys("ww  ddv")
+  session.send_keys("\rww  ddv")
   for wave in [1, 2, 3, 3] {
     expect render(edit session, edit app).contains("Wave {wave} of 3")
     session.advance(2500ms)
@@ -82,4 +86,38 @@ test "the replay plays by itself, stops at the end and can be played again" {
 
   session.send_keys(" ")
   expect render(edit session, edit app).contains("Wave 1 of 3")
+}
+
+const escape = "\x1b"
+const win_in_par = "w  ddddddddsdddd"
+const win_slowly = ".." + win_in_par
+
+test "the menu opens any square, and its selection wraps around" {
+  expect screen_from_menu("").contains("Was That for Me")
+  expect screen_from_menu("s\r").starts_with("╭ Behind You")
+  expect screen_from_menu("w\r").starts_with("╭ {levels.all[levels.all.size - 1].title}")
+}
+
+test "a win leads to the next square" {
+  expect screen_after(win_in_par).contains("Nobody could have done it in fewer.")
+  expect screen_after(win_slowly).contains("It can be done in 14.")
+  expect screen_after(win_in_par + "\r").starts_with("╭ Behind You")
+  expect screen_after("\r") == screen_after("")
+}
+
+test "the menu remembers the best win" {
+  expect screen_after(win_slowly + escape).contains("✓ Good Morning")
+  expect screen_after("{win_in_par}r{win_slowly}{escape}").contains("★ Good Morning")
+}
+
+test "a visit to the menu doesn't lose an unfinished square" {
+  var app = App.new(), session = ui.Session.new((80, 24))
+  session.send_keys("\rww  d{escape}")
+  session.send_keys("\r")
+  expect render(edit session, edit app) == screen_after("ww  d")
+}
+
+test "t shows a tip until the next step" {
+  expect screen_after("t").contains("Line them up.")
+  expect screen_after("td") == screen_after("d")
 }

@@ -66,9 +66,7 @@ fn excuse(square: Square, wave: Wave) -> Text {
 }
 
 pub fn narration(square: Square) -> Text {
-  if square.is_won() {
-    return "You're across, in {square.steps.with_noun("step", "steps")}!"
-  }
+  if square.is_won() { return victory(square) }
 
   chain = square.chain else return square.level.story
   if square.is_hopeless() {
@@ -78,6 +76,16 @@ pub fn narration(square: Square) -> Text {
   if chain.is_over() { return "The waving has died down. Head for the gate." }
 
   "{chain.in_air().map(wave => action(square, wave)).join(" ")} {doubts(square)}"
+}
+
+fn victory(square: Square) -> Text {
+  verdict = if square.steps <= square.level.par {
+    "Nobody could have done it in fewer."
+  } else {
+    "It can be done in {square.level.par}."
+  }
+
+  "You're across, in {square.steps} steps! {verdict}\nPress v to see whom each wave was meant for, or Enter to go on."
 }
 
 fn action(square: Square, wave: Wave) -> Text {

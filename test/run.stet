@@ -30,8 +30,13 @@ fn main() {
   terminal = Exec.stream(child, :input) else panic("it has no terminal")
   var screen = tui.Pane.new(80, 24, 0)
   wait_for(terminal, edit screen, "Good Morning")
-  terminal.add("e".bytes)
-  wait_for(terminal, edit screen, "+")
+  terminal.add("\rw  ddddddddsdddd".bytes)
+  wait_for(terminal, edit screen, "You're across")
+  terminal.add("v".bytes)
+  wait_for(terminal, edit screen, "Your wave was meant for Ada")
+
+  // The replay moves on by itself.
+  wait_for(terminal, edit screen, "Ada's wave was meant for you")
   terminal.add("q".bytes)
 
   // Read to the end, since it can't end while the terminal's buffer is full.
