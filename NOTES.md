@@ -20,3 +20,6 @@
 
 ## Other rules
 - A glance that only grazes the corner of a tree or a wall gets past it.
+- Two people have noticed each other once each has answered a wave of the other's. Shy people then
+  walk toward each other by the shortest free way, and are together when they're side by side.
+- A goal stays met once it's been met.

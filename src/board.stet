@@ -116,13 +116,17 @@ fn reaches(square: Square, wave: Wave, cell: Cell) -> Bool {
 fn head(square: Square, id: Id, highlight: Highlight) -> Text {
   shown: List<Wave> = if highlight is :meaning_of(only) { [only] } else { square.in_air() }
   choice = square.choice(id)
-  mark = if shown.any(wave => choice == some(wave.by)) { "?" } else { " " }
+  mark = if shown.any(wave => choice == some(wave.by)) { "?" } else { mood(square, id) }
   wave = shown.first_where(wave => wave.by == id) else return " o{mark} "
   if square.people[wave.meant_for].at.x < square.people[id].at.x {
     "\\o{mark} "
   } else {
     " o/{mark}"
   }
+}
+
+fn mood(square: Square, id: Id) -> Text {
+  if square.has_found_partner(id) { "♥" } else { " " }
 }
 
 // A person's initial, and an arrow for the way that they're facing.

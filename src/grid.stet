@@ -20,6 +20,9 @@ pub table Direction | dx: Int | dy: Int | arrow: Str {
   north_west        | -1      | -1      | "↖"
 }
 
+// People can face in any direction, but only walk in these.
+pub const walking_directions: List<Direction> = [:north, :east, :south, :west]
+
 // Every cell, in reading order.
 pub const cells: List<Cell> =
   List.filled_by(width * height, i => Cell { x: i % width, y: i / width })

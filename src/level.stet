@@ -3,12 +3,19 @@ import ./grid { Cell, Direction }
 import ./ground { Ground, Tile }
 import ./person { Id, Person }
 
-pub type Role =
-  | player
-  | bystander
-  | acquaintance  // A bystander whom the player has to get a wave from.
+// `label` follows the person's name in the list of who is in the square.
+pub table Role | label: Str {
+  player       | ""
+  bystander    | ""
+  acquaintance | "knows you"
+  old_friend   | "an old friend"
+  shy          | "shy"
+}
 
-pub type Goal = get_wave(Id)
+pub type Goal =
+  | get_wave(Id)
+  | reunite(Id, Id)         // They have to notice each other.
+  | bring_together(Id, Id)  // They have to notice each other, and then walk over.
 
 pub data Character { name: Text, role: Role, facing: Direction }
 
@@ -58,10 +65,21 @@ fn goals_for(cast: [Character]) -> List<Goal> {
     match character.role {
       :player | :bystander => {}
       :acquaintance => goals.push(:get_wave(id))
+      :old_friend => if id < partner(cast, id) { goals.push(:reunite(id, partner(cast, id))) }
+      :shy => if id < partner(cast, id) { goals.push(:bring_together(id, partner(cast, id))) }
     }
   }
 
   goals
+}
+
+// Old friends and shy people come in twos.
+pub fn partner(cast: [Character], id: Id) -> Id {
+  for other_id, other in cast {
+    if other_id != id and other.role == cast[id].role { return other_id }
+  }
+
+  panic("somebody has no partner")
 }
 
 fn only_cell(symbols: [Char], symbol: Char) -> Cell {

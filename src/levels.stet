@@ -2,7 +2,7 @@
 import ./grid { Direction }
 import ./level { Character, Level, Role }
 
-pub const all: List<Level> = [good_morning, behind_you]
+pub const all: List<Level> = [good_morning, behind_you, old_friends, two_shy_people]
 
 fn cast(name: Str, role: Role, facing: Direction) -> Character { Character { name, role, facing } }
 
@@ -40,4 +40,49 @@ const behind_you = Level(
     % % . . . . . * * D * * %
     """,
   others: [cast("Cleo", :acquaintance, :south), cast("Dev", :acquaintance, :north)],
+)
+
+const old_friends = Level(
+  title: "Old Friends",
+  story: "Edna and Fritz haven't met in forty years, and here they are with a pond between them. They'll only notice each other once each has answered the other's wave. Press e to see through somebody's eyes.",
+  tip: "Gus can help. If Edna waves back at him, her wave will carry on to Fritz.",
+  par: 15,
+  map: """
+    # # # . . . . . . . # # #
+    # . . . . . . . . . . . #
+    . . . . G . % . . . . . .
+    . . F . . . . . . . . . .
+    @ . . . . ~ ~ ~ . . . . >
+    . . . . . ~ ~ ~ E . . . .
+    % . . . . . . . . . . . %
+    % % . . . . . . . . . % %
+    """,
+  others: [
+    cast("Edna", :old_friend, :north_east),
+    cast("Fritz", :old_friend, :south_east),
+    cast("Gus", :bystander, :east),
+  ],
+)
+
+const two_shy_people = Level(
+  title: "Two Shy People",
+  story: "Hal and Ivy come here every day, and neither would ever wave first. If each could be got to answer the other, they might even cross the bridge.",
+  tip: "Ivy is studying her shoes, so catch her eye from along her own row. Each answer will turn her a little further.",
+  par: 17,
+  map: """
+    % . . . H . ~ . . . . . %
+    . . . . . . ~ . . . . . .
+    . . . K . . ~ . . . . . .
+    . . . . . . . . . . . . >
+    @ . . # # J ~ . . % . . .
+    . . . . . . ~ . . . . . .
+    . . . . . . ~ . . . I . .
+    % . . . . . ~ . . . . . %
+    """,
+  others: [
+    cast("Hal", :shy, :north_east),
+    cast("Ivy", :shy, :south),
+    cast("Jo", :bystander, :east),
+    cast("Kit", :bystander, :north_east),
+  ],
 )

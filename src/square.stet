@@ -2,6 +2,7 @@
 import ./chain { Chain, Wave }
 import ./grid { Cell, Direction }
 import ./level { Goal, Level }
+import ./paths
 import ./person { Id, Person, you }
 import ./sight
 
@@ -30,7 +31,17 @@ pub fn Square.is_won(self) -> Bool {
 
 // Returns whether the chain has ended without doing what some goal needs.
 pub fn Square.is_hopeless(self) -> Bool {
-  @chain is some(chain) and chain.is_over() and not @has_every_goal()
+  @chain is some(chain)
+    and chain.is_over()
+    and not @level.goals.all(goal => @achieved.has(goal) or @is_on_its_way(goal))
+}
+
+// Returns whether a goal needs no more waves, but only time.
+fn Square.is_on_its_way(self, goal: Goal) -> Bool {
+  match goal {
+    :get_wave(_) | :reunite(_, _) => false
+    :bring_together(a, b) => @have_noticed(a, b)
+  }
 }
 
 pub fn Square.can_wave_to(self, id: Id) -> Bool {
@@ -64,6 +75,7 @@ pub fn Square.play(edit self, move: Move) -> Bool {
   }
 
   if edit @chain is some(chain) { chain.advance(@level.ground, before) }
+  for id in 0..@people.size { @act(id) }
   @turn_heads()
   @achieved = @level.goals.filter(goal => @achieved.has(goal) or @meets(goal))
   @steps += 1
@@ -77,6 +89,23 @@ fn Square.wave_to(edit self, id: Id) -> Bool {
   true
 }
 
+// What somebody does in one step, apart from answering a wave.
+fn Square.act(edit self, id: Id) {
+  match @level.cast[id].role {
+    :player | :bystander | :acquaintance | :old_friend => {}
+    :shy => if @has_found_partner(id) and not @is_waving(id) {
+      @approach(id, level.partner(@level.cast, id))
+    }
+  }
+}
+
+fn Square.approach(edit self, id: Id, other: Id) {
+  (from, to) = (@people[id].at, @people[other].at)
+  if paths.first_step(from, to, cell => @is_free(cell)) is some(direction) {
+    _ = @step(id, direction)
+  }
+}
+
 fn Square.turn_heads(edit self) {
   for wave in @in_air() {
     @people[wave.by].facing = @people[wave.by].at.direction_to(@people[wave.meant_for].at)
@@ -86,8 +115,13 @@ fn Square.turn_heads(edit self) {
 fn Square.meets(self, goal: Goal) -> Bool {
   match goal {
     :get_wave(id) => @has_waved(id)
+    :reunite(a, b) => @have_noticed(a, b)
+    :bring_together(a, b) =>
+      @have_noticed(a, b) and @people[a].at.distance_squared(@people[b].at) == 1
   }
 }
+
+fn Square.is_waving(self, id: Id) -> Bool { @in_air().any(wave => wave.by == id) }
 
 pub fn Square.has_waved(self, id: Id) -> Bool {
   @chain is some(chain) and chain.waves.any(wave => wave.by == id)
@@ -95,6 +129,13 @@ pub fn Square.has_waved(self, id: Id) -> Bool {
 
 pub fn Square.has_answered(self, id: Id, waver: Id) -> Bool {
   @chain is some(chain) and chain.waves.has(Wave { by: id, meant_for: waver })
+}
+
+// Two people have noticed each other once each has answered the other.
+fn Square.have_noticed(self, a: Id, b: Id) -> Bool { @has_answered(a, b) and @has_answered(b, a) }
+
+pub fn Square.has_found_partner(self, id: Id) -> Bool {
+  @level.cast[id].role is :old_friend | :shy and @have_noticed(id, level.partner(@level.cast, id))
 }
 
 // This is the only way that anybody moves. It returns false if the way is blocked.

@@ -1,4 +1,5 @@
 import ./helpers { after, cast, level_with }
+import ./level { Role }
 
 fn two_in_line() -> Level {
   level_with(". B . @ . . A . . . . . >", [
@@ -44,4 +45,26 @@ test "the gate only ends the game once every goal is met" {
   var square = after(two_in_line(), "A." + across)
   expect square.is_won() and square.steps == 12
   expect not square.play(each(Move.wait, Move.walk(:west)))
+}
+
+fn pair_of(role: Role) -> Level {
+  level_with("B . @ . . . A . . . . . >", [cast("A", role, :west), cast("B", role, :east)])
+}
+
+test "old friends notice each other once each has answered the other, and stay where they are" {
+  expect not after(pair_of(:old_friend), "A..").has_every_goal()
+  expect after(pair_of(:old_friend), "A...").has_every_goal()
+  expect after(pair_of(:old_friend), "A.......").people[1..] == pair_of(:old_friend).start[1..]
+}
+
+test "shy people only walk over once they've noticed each other, and go around the player" {
+  expect after(pair_of(:shy), each("......", "A..")).people == pair_of(:shy).start
+
+  waiting = after(pair_of(:shy), "A....")
+  expect not waiting.has_every_goal() and not waiting.is_hopeless()
+  expect after(pair_of(:shy), "A........").has_every_goal()
+}
+
+test "a chain that ends too soon leaves the square hopeless" {
+  expect after(pair_of(each(:old_friend, :shy)), "rrrAd.").is_hopeless()
 }

@@ -117,6 +117,7 @@ fn cast_list(square: Square) {
     ui.row(gap: 1, () => {
       ui.label(" {character.initial()} ", style: board.badge_style(id))
       ui.label(character.name)
+      ui.label(character.role.label, style: Style { dim: true })
     })
   }
 }

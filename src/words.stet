@@ -22,6 +22,8 @@ fn names(square: Square, ids: [Id]) -> Text {
 pub fn goal(square: Square, wanted: Goal) -> Text {
   match wanted {
     :get_wave(id) => "Make {name(square, id)} wave"
+    :reunite(a, b) => "Reunite {name(square, a)} & {name(square, b)}"
+    :bring_together(a, b) => "Bring {name(square, a)} to {name(square, b)}"
   }
 }
 
@@ -73,7 +75,15 @@ pub fn narration(square: Square) -> Text {
     return "The waving has died down, and you've had your one wave. Undo with u, or restart with r."
   }
 
-  if chain.is_over() { return "The waving has died down. Head for the gate." }
+  if chain.is_over() {
+    advice = if square.has_every_goal() {
+      "Head for the gate."
+    } else {
+      "Give them time, and room."
+    }
+
+    return "The waving has died down. {advice}"
+  }
 
   "{chain.in_air().map(wave => action(square, wave)).join(" ")} {doubts(square)}"
 }
@@ -90,6 +100,11 @@ fn victory(square: Square) -> Text {
 
 fn action(square: Square, wave: Wave) -> Text {
   if wave.by == you { return "You wave to {name(square, wave.meant_for)}." }
+  if square.has_found_partner(wave.by)
+      and wave.meant_for == level.partner(square.level.cast, wave.by) {
+    return "{name(square, wave.by)} beams at {name(square, wave.meant_for)}!"
+  }
+
   "{name(square, wave.by)} waves back at {object(square, wave.meant_for)}."
 }
 
