@@ -23,3 +23,5 @@
 - Two people have noticed each other once each has answered a wave of the other's. Shy people then
   walk toward each other by the shortest free way, and are together when they're side by side.
 - A goal stays met once it's been met.
+- A sitter who answers gets up, and stays in front of the bench. If somebody is standing there, they
+  get up as soon as there's room. Nobody sits down.

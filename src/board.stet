@@ -19,6 +19,7 @@ data Sprite { top: Text, bottom: Text, color: u8, background: u8 }
 table sprite(tile: Tile) -> Sprite {
   :paving  => Sprite { top: "    ", bottom: " .  ", color: 240, background: 234 }
   :gate    => Sprite { top: "╔══╗", bottom: "║»»║", color: 220, background: 234 }
+  :bench   => Sprite { top: "    ", bottom: "╤══╤", color: 173, background: 234 }
   :flowers => Sprite { top: " * ,", bottom: ", * ", color: 211, background: 22 }
   :water   => Sprite { top: "~ ~ ", bottom: " ~ ~", color: 75, background: 18 }
   :tree    => Sprite { top: "▟██▙", bottom: " ▐▌ ", color: 34, background: 234 }
@@ -132,5 +133,6 @@ fn mood(square: Square, id: Id) -> Text {
 // A person's initial, and an arrow for the way that they're facing.
 fn body(square: Square, id: Id) -> Text {
   if id == you { return " @  " }
-  " {square.level.cast[id].initial()}{square.people[id].facing.arrow} "
+  seat = if square.is_seated(id) { "╤" } else { " " }
+  "{seat}{square.level.cast[id].initial()}{square.people[id].facing.arrow}{seat}"
 }

@@ -10,10 +10,12 @@ pub table Role | label: Str {
   acquaintance | "knows you"
   old_friend   | "an old friend"
   shy          | "shy"
+  sitter       | "likes a bench"
 }
 
 pub type Goal =
   | get_wave(Id)
+  | empty_bench
   | reunite(Id, Id)         // They have to notice each other.
   | bring_together(Id, Id)  // They have to notice each other, and then walk over.
 
@@ -64,6 +66,7 @@ fn goals_for(cast: [Character]) -> List<Goal> {
   for id, character in cast {
     match character.role {
       :player | :bystander => {}
+      :sitter => _ = goals.push_unique(:empty_bench)
       :acquaintance => goals.push(:get_wave(id))
       :old_friend => if id < partner(cast, id) { goals.push(:reunite(id, partner(cast, id))) }
       :shy => if id < partner(cast, id) { goals.push(:bring_together(id, partner(cast, id))) }
@@ -89,6 +92,10 @@ fn only_cell(symbols: [Char], symbol: Char) -> Cell {
 }
 
 fn tile_under(symbol: Char, others: [Character]) -> Tile {
-  if symbol == '@' or others.any(other => other.initial() == symbol) { return :paving }
+  if symbol == '@' { return :paving }
+  if others.first_where(other => other.initial() == symbol) is some(character) {
+    return if character.role is :sitter { :bench } else { :paving }
+  }
+
   Tile.all.first_where(tile => tile.symbol == symbol) else panic("the map has an unknown symbol")
 }

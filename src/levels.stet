@@ -2,7 +2,7 @@
 import ./grid { Direction }
 import ./level { Character, Level, Role }
 
-pub const all: List<Level> = [good_morning, behind_you, old_friends, two_shy_people]
+pub const all: List<Level> = [good_morning, behind_you, old_friends, two_shy_people, the_bench]
 
 fn cast(name: Str, role: Role, facing: Direction) -> Character { Character { name, role, facing } }
 
@@ -84,5 +84,29 @@ const two_shy_people = Level(
     cast("Ivy", :shy, :south),
     cast("Jo", :bystander, :east),
     cast("Kit", :bystander, :north_east),
+  ],
+)
+
+const the_bench = Level(
+  title: "The Bench",
+  story: "Your gran is on her way, and likes a bench to herself. Lou, Mae and Ned are much too polite to wave back sitting down.",
+  tip: "Start with Lou, while you're in line with Olga. Once Olga has joined in, she can work her way along the bench.",
+  par: 14,
+  map: """
+    % * * # # # # # # # * * %
+    * * * # L = M = N # * * *
+    . . % # . . . . . # % . .
+    . . . O . . . P . . . . >
+    @ . . . . . . . . . . . .
+    . . . . . . . . . . . . .
+    . . . . . . . . . . . . .
+    % * * ~ ~ ~ ~ ~ ~ ~ * * %
+    """,
+  others: [
+    cast("Lou", :sitter, :south),
+    cast("Mae", :sitter, :south),
+    cast("Ned", :sitter, :south),
+    cast("Olga", :bystander, :north),
+    cast("Pia", :bystander, :south_west),
   ],
 )

@@ -40,6 +40,7 @@ pub fn Square.is_hopeless(self) -> Bool {
 fn Square.is_on_its_way(self, goal: Goal) -> Bool {
   match goal {
     :get_wave(_) | :reunite(_, _) => false
+    :empty_bench => @ids().all(id => not @is_seated(id) or @has_waved(id))
     :bring_together(a, b) => @have_noticed(a, b)
   }
 }
@@ -93,6 +94,7 @@ fn Square.wave_to(edit self, id: Id) -> Bool {
 fn Square.act(edit self, id: Id) {
   match @level.cast[id].role {
     :player | :bystander | :acquaintance | :old_friend => {}
+    :sitter => if @is_seated(id) and @has_waved(id) { _ = @step(id, @level.cast[id].facing) }
     :shy => if @has_found_partner(id) and not @is_waving(id) {
       @approach(id, level.partner(@level.cast, id))
     }
@@ -115,11 +117,14 @@ fn Square.turn_heads(edit self) {
 fn Square.meets(self, goal: Goal) -> Bool {
   match goal {
     :get_wave(id) => @has_waved(id)
+    :empty_bench => not @ids().any(id => @is_seated(id))
     :reunite(a, b) => @have_noticed(a, b)
     :bring_together(a, b) =>
       @have_noticed(a, b) and @people[a].at.distance_squared(@people[b].at) == 1
   }
 }
+
+pub fn Square.is_seated(self, id: Id) -> Bool { @level.ground.tile(@people[id].at) is :bench }
 
 fn Square.is_waving(self, id: Id) -> Bool { @in_air().any(wave => wave.by == id) }
 

@@ -68,3 +68,22 @@ test "shy people only walk over once they've noticed each other, and go around t
 test "a chain that ends too soon leaves the square hopeless" {
   expect after(pair_of(each(:old_friend, :shy)), "rrrAd.").is_hopeless()
 }
+
+test "a sitter gets up to wave back, or as soon as the player is out of the way" {
+  level = level_with(". = A = . . . . . . . . > @", [cast("A", :sitter, :south)])
+  expect after(level, "....").is_seated(1)
+  expect after(level, "A.").people[1].at == Cell { x: 2, y: 1 }
+    and after(level, "A.").has_every_goal()
+
+  blocked = after(level, "rrA....")
+  expect blocked.is_seated(1) and not blocked.has_every_goal() and not blocked.is_hopeless()
+  expect after(level, "rrA....d").has_every_goal()
+}
+
+test "the bench isn't empty while one sitter is left" {
+  level = level_with("A B . . . . . . . . . . > @", [
+    cast("A", :sitter, :south),
+    cast("B", :sitter, :south),
+  ])
+  expect after(level, "rBd..").is_hopeless()
+}

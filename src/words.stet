@@ -22,6 +22,7 @@ fn names(square: Square, ids: [Id]) -> Text {
 pub fn goal(square: Square, wanted: Goal) -> Text {
   match wanted {
     :get_wave(id) => "Make {name(square, id)} wave"
+    :empty_bench => "Empty the bench"
     :reunite(a, b) => "Reunite {name(square, a)} & {name(square, b)}"
     :bring_together(a, b) => "Bring {name(square, a)} to {name(square, b)}"
   }
@@ -105,7 +106,14 @@ fn action(square: Square, wave: Wave) -> Text {
     return "{name(square, wave.by)} beams at {name(square, wave.meant_for)}!"
   }
 
-  "{name(square, wave.by)} waves back at {object(square, wave.meant_for)}."
+  "{name(square, wave.by)} {verb(square, wave.by)} {object(square, wave.meant_for)}."
+}
+
+fn verb(square: Square, id: Id) -> Text {
+  match square.level.cast[id].role {
+    :sitter if not square.is_seated(id) => "is up, and waves at"
+    else => "waves back at"
+  }
 }
 
 fn doubts(square: Square) -> Text {
