@@ -25,3 +25,5 @@
 - A goal stays met once it's been met.
 - A sitter who answers gets up, and stays in front of the bench. If somebody is standing there, they
   get up as soon as there's room. Nobody sits down.
+- A bore collars the player within 45 degrees of straight ahead and a little over three cells away,
+  even in the gateway, and even if it's the bore who turned. That ends the attempt.

@@ -27,9 +27,10 @@ table sprite(tile: Tile) -> Sprite {
 }
 
 // Shading on the open ground. Each kind has its own dots too, for a terminal with no colors.
-table Shade | dots: Str | color: u8 | background: u8 {
-  in_view   | " +  "    | 73        | 23
-  in_wave   | " :  "    | 179       | 58
+table Shade  | dots: Str | color: u8 | background: u8 {
+  in_earshot | " !  "    | 203       | 52
+  in_view    | " +  "    | 73        | 23
+  in_wave    | " :  "    | 179       | 58
 }
 
 const person_colors: List<u8> = [226, 117, 218, 156, 215, 183, 87, 210, 230, 147]
@@ -96,6 +97,7 @@ fn sprite_at(square: Square, cell: Cell, highlight: Highlight) -> Sprite {
 }
 
 fn shade_at(square: Square, cell: Cell, highlight: Highlight) -> Shade? {
+  if square.bore_near(cell) is not none and highlight is not :view_of(_) { return :in_earshot }
   match highlight {
     :view_of(id) => if sight.can_see(square.level.ground, square.people[id], cell) {
       return :in_view
@@ -127,7 +129,11 @@ fn head(square: Square, id: Id, highlight: Highlight) -> Text {
 }
 
 fn mood(square: Square, id: Id) -> Text {
-  if square.has_found_partner(id) { "♥" } else { " " }
+  if square.has_found_partner(id) { return "♥" }
+
+  // This counts down to when a bore looks back.
+  steps = square.people[id].distracted_for
+  if steps > 0 and square.level.cast[id].role is :bore { "{steps}" } else { " " }
 }
 
 // A person's initial, and an arrow for the way that they're facing.

@@ -26,7 +26,7 @@ fn handle_menu(edit app: App, id: LevelId) {
 fn handle_square(edit app: App) {
   if app.attempt.now.is_won() {
     if ui.is_pressed(:enter, help: "go on") { app.next_level() }
-  } else {
+  } else if not app.attempt.now.is_over() {
     handle_walking(edit app)
   }
 

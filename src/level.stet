@@ -10,11 +10,13 @@ pub table Role | label: Str {
   acquaintance | "knows you"
   old_friend   | "an old friend"
   shy          | "shy"
+  bore         | "a bore"
   sitter       | "likes a bench"
 }
 
 pub type Goal =
   | get_wave(Id)
+  | distract(Id)
   | empty_bench
   | reunite(Id, Id)         // They have to notice each other.
   | bring_together(Id, Id)  // They have to notice each other, and then walk over.
@@ -67,6 +69,7 @@ fn goals_for(cast: [Character]) -> List<Goal> {
     match character.role {
       :player | :bystander => {}
       :sitter => _ = goals.push_unique(:empty_bench)
+      :bore => goals.push(:distract(id))
       :acquaintance => goals.push(:get_wave(id))
       :old_friend => if id < partner(cast, id) { goals.push(:reunite(id, partner(cast, id))) }
       :shy => if id < partner(cast, id) { goals.push(:bring_together(id, partner(cast, id))) }

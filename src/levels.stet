@@ -2,7 +2,14 @@
 import ./grid { Direction }
 import ./level { Character, Level, Role }
 
-pub const all: List<Level> = [good_morning, behind_you, old_friends, two_shy_people, the_bench]
+pub const all: List<Level> = [
+  good_morning,
+  behind_you,
+  old_friends,
+  two_shy_people,
+  the_bench,
+  the_bore,
+]
 
 fn cast(name: Str, role: Role, facing: Direction) -> Character { Character { name, role, facing } }
 
@@ -108,5 +115,27 @@ const the_bench = Level(
     cast("Ned", :sitter, :south),
     cast("Olga", :bystander, :north),
     cast("Pia", :bystander, :south_west),
+  ],
+)
+
+const the_bore = Level(
+  title: "The Bore",
+  story: "Quill is watching the lane to the gate, and will collar anybody who steps on the red ground. Turn his head and slip past. He looks back four steps after his last wave.",
+  tip: "Wave to Sam so that the answer catches Rosa, and make for the lane. Sam's wave to Rosa is the one that Quill will take.",
+  par: 13,
+  map: """
+    % . . . . . . . . . . . %
+    . . . . . . . . . . S . .
+    . . . . . . . . . . . . .
+    . . . % . . . . . . . . .
+    @ . . . . . . . . Q * * *
+    . . . . . . . . . . . . >
+    . . . . . . . . . ~ ~ ~ ~
+    % . . . . . R . ~ ~ ~ ~ ~
+    """,
+  others: [
+    cast("Quill", :bore, :east),
+    cast("Rosa", :bystander, :north),
+    cast("Sam", :bystander, :north_west),
   ],
 )

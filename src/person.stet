@@ -7,4 +7,8 @@ pub type Id = Size
 // The player is first in every cast.
 pub const you: Id = 0
 
-pub data Person { at: Cell, facing: Direction }
+// Answering a wave takes somebody's mind off things for this many steps.
+pub const distraction_steps = 4
+
+// `distracted_for` is the number of steps until they go back to what they were doing.
+pub data Person { at: Cell, facing: Direction, distracted_for: Size = 0 }

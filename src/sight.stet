@@ -28,6 +28,22 @@ pub fn is_aimed_at(from: Cell, target: Cell, cell: Cell) -> Bool {
   along > 0 and spread * aside(from, target, cell) <= along
 }
 
+// A bore's voice carries a little over three cells.
+const earshot_squared = 10
+
+// A bore collars anybody who is close by, and within 45 degrees of straight ahead.
+pub fn is_in_earshot(ground: Ground, bore: Person, cell: Cell) -> Bool {
+  // Nobody is collared behind the bore's back, or through a wall.
+  claim if result { can_see(ground, bore, cell) }
+
+  (dx, dy) = (cell.x - bore.at.x, cell.y - bore.at.y)
+  ahead = dx * bore.facing.dx + dy * bore.facing.dy
+  sideways = (dx * bore.facing.dy - dy * bore.facing.dx).abs()
+  0 < bore.at.distance_squared(cell) <= earshot_squared
+    and sideways <= ahead
+    and is_clear(ground, bore.at, cell)
+}
+
 // Only tall scenery blocks a line of sight. People see past each other.
 pub fn is_clear(ground: Ground, from: Cell, to: Cell) -> Bool {
   not ground.tall_cells.any(tall => is_crossed(tall, from, to))

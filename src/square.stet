@@ -26,8 +26,23 @@ pub fn Square.ids(self) -> List<Id> { List.filled_by(@people.size, id => id) }
 pub fn Square.has_every_goal(self) -> Bool { @level.goals.all(goal => @achieved.has(goal)) }
 
 pub fn Square.is_won(self) -> Bool {
-  @level.ground.tile(@people[you].at) is :gate and @has_every_goal()
+  @level.ground.tile(@people[you].at) is :gate and @has_every_goal() and @captor() is none
 }
+
+// Returns a bore who would collar the player in this cell.
+pub fn Square.bore_near(self, cell: Cell) -> Id? {
+  for id, character in @level.cast {
+    if character.role is :bore and sight.is_in_earshot(@level.ground, @people[id], cell) {
+      return id
+    }
+  }
+
+  none
+}
+
+pub fn Square.captor(self) -> Id? { @bore_near(@people[you].at) }
+
+pub fn Square.is_over(self) -> Bool { @is_won() or @captor() is not none }
 
 // Returns whether the chain has ended without doing what some goal needs.
 pub fn Square.is_hopeless(self) -> Bool {
@@ -39,7 +54,7 @@ pub fn Square.is_hopeless(self) -> Bool {
 // Returns whether a goal needs no more waves, but only time.
 fn Square.is_on_its_way(self, goal: Goal) -> Bool {
   match goal {
-    :get_wave(_) | :reunite(_, _) => false
+    :get_wave(_) | :distract(_) | :reunite(_, _) => false
     :empty_bench => @ids().all(id => not @is_seated(id) or @has_waved(id))
     :bring_together(a, b) => @have_noticed(a, b)
   }
@@ -65,7 +80,7 @@ pub fn Square.takers(self, waver: Id) -> List<Id> {
 
 // Returns false, and changes nothing, if the move isn't possible or the game is over.
 pub fn Square.play(edit self, move: Move) -> Bool {
-  if @is_won() { return false }
+  if @is_over() { return false }
 
   // People react to the waves as they saw them, before anybody moved.
   before = @people
@@ -92,10 +107,15 @@ fn Square.wave_to(edit self, id: Id) -> Bool {
 
 // What somebody does in one step, apart from answering a wave.
 fn Square.act(edit self, id: Id) {
+  is_answering = @is_waving(id)
+  edit distracted_for = @people[id].distracted_for
+  distracted_for = if is_answering { person.distraction_steps } else { max(distracted_for - 1, 0) }
+  is_distracted = distracted_for > 0
   match @level.cast[id].role {
     :player | :bystander | :acquaintance | :old_friend => {}
+    :bore => if not is_distracted { @people[id].facing = @level.cast[id].facing }
     :sitter => if @is_seated(id) and @has_waved(id) { _ = @step(id, @level.cast[id].facing) }
-    :shy => if @has_found_partner(id) and not @is_waving(id) {
+    :shy => if @has_found_partner(id) and not is_answering {
       @approach(id, level.partner(@level.cast, id))
     }
   }
@@ -116,7 +136,7 @@ fn Square.turn_heads(edit self) {
 
 fn Square.meets(self, goal: Goal) -> Bool {
   match goal {
-    :get_wave(id) => @has_waved(id)
+    :get_wave(id) | :distract(id) => @has_waved(id)
     :empty_bench => not @ids().any(id => @is_seated(id))
     :reunite(a, b) => @have_noticed(a, b)
     :bring_together(a, b) =>

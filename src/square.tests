@@ -58,7 +58,9 @@ test "old friends notice each other once each has answered the other, and stay w
 }
 
 test "shy people only walk over once they've noticed each other, and go around the player" {
-  expect after(pair_of(:shy), each("......", "A..")).people == pair_of(:shy).start
+  too_soon = after(pair_of(:shy), each("......", "A.."))
+  expect too_soon.people.map(somebody => (somebody.at, somebody.facing))
+    == pair_of(:shy).start.map(somebody => (somebody.at, somebody.facing))
 
   waiting = after(pair_of(:shy), "A....")
   expect not waiting.has_every_goal() and not waiting.is_hopeless()
@@ -86,4 +88,30 @@ test "the bench isn't empty while one sitter is left" {
     cast("B", :sitter, :south),
   ])
   expect after(level, "rBd..").is_hopeless()
+}
+
+// The bore looks south, across the way to the gate.
+fn bore_by_the_gate() -> Level {
+  level_with("A . . . . . . . . . B . . . . . . . . @ . . . . . >", [
+    cast("A", :bystander, :east),
+    cast("B", :bore, :south),
+  ])
+}
+
+test "walking into a bore's earshot ends the game" {
+  expect after(bore_by_the_gate(), "rr").captor() is none
+
+  var square = after(bore_by_the_gate(), "rrr")
+  expect square.captor() == 2 and not square.is_won()
+  expect not square.play(each(Move.wait, Move.walk(:west), Move.wave(1)))
+}
+
+test "a bore looks back four steps after his last answer" {
+  expect after(bore_by_the_gate(), "Bd...").people[2].facing is :south_west
+  expect after(bore_by_the_gate(), "Bd....").people[2].facing is :south
+}
+
+test "being collared in the gateway isn't a win" {
+  expect after(level_with("@ . > . . . B", [cast("B", :bore, :west)]), "Brr").is_won()
+  expect not after(level_with("@ . > . . B", [cast("B", :bore, :west)]), "Brr").is_won()
 }

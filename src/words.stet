@@ -23,6 +23,7 @@ pub fn goal(square: Square, wanted: Goal) -> Text {
   match wanted {
     :get_wave(id) => "Make {name(square, id)} wave"
     :empty_bench => "Empty the bench"
+    :distract(id) => "Distract {name(square, id)}"
     :reunite(a, b) => "Reunite {name(square, a)} & {name(square, b)}"
     :bring_together(a, b) => "Bring {name(square, a)} to {name(square, b)}"
   }
@@ -71,6 +72,7 @@ fn excuse(square: Square, wave: Wave) -> Text {
 pub fn narration(square: Square) -> Text {
   if square.is_won() { return victory(square) }
 
+  if square.captor() is some(bore) { return capture(square, bore) }
   chain = square.chain else return square.level.story
   if square.is_hopeless() {
     return "The waving has died down, and you've had your one wave. Undo with u, or restart with r."
@@ -87,6 +89,19 @@ pub fn narration(square: Square) -> Text {
   }
 
   "{chain.in_air().map(wave => action(square, wave)).join(" ")} {doubts(square)}"
+}
+
+const anecdotes = [
+  "Did I ever tell you about my gutters?",
+  "Now, the interesting thing about the bypass...",
+  "It all began with my other knee.",
+  "I happen to have the holiday slides on me.",
+  "People think that all gravel is the same.",
+]
+
+fn capture(square: Square, bore: Id) -> Text {
+  anecdote = anecdotes[square.steps % anecdotes.size]
+  "{name(square, bore)} has you by the sleeve. \"{anecdote}\"\nThere goes the afternoon. Undo with u, or restart with r."
 }
 
 fn victory(square: Square) -> Text {
