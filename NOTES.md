@@ -27,3 +27,5 @@
   get up as soon as there's room. Nobody sits down.
 - A bore collars the player within 45 degrees of straight ahead and a little over three cells away,
   even in the gateway, and even if it's the bore who turned. That ends the attempt.
+- A walker goes up and down one line, and spends a step turning around at anything in the way,
+  including the player. After answering, they stand for four steps and then carry on as before.

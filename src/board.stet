@@ -19,6 +19,7 @@ data Sprite { top: Text, bottom: Text, color: u8, background: u8 }
 table sprite(tile: Tile) -> Sprite {
   :paving  => Sprite { top: "    ", bottom: " .  ", color: 240, background: 234 }
   :gate    => Sprite { top: "╔══╗", bottom: "║»»║", color: 220, background: 234 }
+  :doormat => Sprite { top: "┌  ┐", bottom: "└  ┘", color: 229, background: 234 }
   :bench   => Sprite { top: "    ", bottom: "╤══╤", color: 173, background: 234 }
   :flowers => Sprite { top: " * ,", bottom: ", * ", color: 211, background: 22 }
   :water   => Sprite { top: "~ ~ ", bottom: " ~ ~", color: 75, background: 18 }
@@ -131,9 +132,13 @@ fn head(square: Square, id: Id, highlight: Highlight) -> Text {
 fn mood(square: Square, id: Id) -> Text {
   if square.has_found_partner(id) { return "♥" }
 
-  // This counts down to when a bore looks back.
+  // This counts down to when a bore looks back, or a walker moves on.
   steps = square.people[id].distracted_for
-  if steps > 0 and square.level.cast[id].role is :bore { "{steps}" } else { " " }
+  if steps > 0 and square.level.cast[id].role is :bore | :walker | :postman {
+    "{steps}"
+  } else {
+    " "
+  }
 }
 
 // A person's initial, and an arrow for the way that they're facing.

@@ -20,6 +20,8 @@ pub table Direction | dx: Int | dy: Int | arrow: Str {
   north_west        | -1      | -1      | "↖"
 }
 
+pub fn Direction.opposite(self) -> Direction { Direction.all[(Int(self) + 4) % 8] }
+
 // People can face in any direction, but only walk in these.
 pub const walking_directions: List<Direction> = [:north, :east, :south, :west]
 

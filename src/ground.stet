@@ -4,6 +4,7 @@ import ./grid { Cell }
 pub table Tile | symbol: Char | is_walkable: Bool | is_tall: Bool {
   paving       | '.'          | true              | false
   gate         | '>'          | true              | false
+  doormat      | '_'          | true              | false
   bench        | '='          | false             | false
   flowers      | '*'          | false             | false
   water        | '~'          | false             | false

@@ -32,8 +32,9 @@ pub fn move_for(level: Level, letter: Char) -> Move {
     'l' => :walk(:west)
     'r' => :walk(:east)
     '.' => :wait
-    else =>
-      :wave(level.cast.find_where(other => other.initial() == letter) else panic("no such initial"))
+    else => :wave(
+      level.cast.find_last_where(other => other.initial() == letter) else panic("no such initial")
+    )
   }
 }
 

@@ -10,12 +10,15 @@ pub table Role | label: Str {
   acquaintance | "knows you"
   old_friend   | "an old friend"
   shy          | "shy"
+  walker       | "out walking"
+  postman      | "with the post"
   bore         | "a bore"
   sitter       | "likes a bench"
 }
 
 pub type Goal =
   | get_wave(Id)
+  | stop_at_door(Id)  // They have to be stopped while they're on the doormat.
   | distract(Id)
   | empty_bench
   | reunite(Id, Id)         // They have to notice each other.
@@ -67,7 +70,8 @@ fn goals_for(cast: [Character]) -> List<Goal> {
   var goals = List<Goal>()
   for id, character in cast {
     match character.role {
-      :player | :bystander => {}
+      :player | :bystander | :walker => {}
+      :postman => goals.push(:stop_at_door(id))
       :sitter => _ = goals.push_unique(:empty_bench)
       :bore => goals.push(:distract(id))
       :acquaintance => goals.push(:get_wave(id))

@@ -9,6 +9,8 @@ pub const all: List<Level> = [
   two_shy_people,
   the_bench,
   the_bore,
+  the_post,
+  passing_by,
 ]
 
 fn cast(name: Str, role: Role, facing: Direction) -> Character { Character { name, role, facing } }
@@ -137,5 +139,50 @@ const the_bore = Level(
     cast("Quill", :bore, :east),
     cast("Rosa", :bystander, :north),
     cast("Sam", :bystander, :north_west),
+  ],
+)
+
+const the_post = Level(
+  title: "The Post",
+  story: "Tom has your parcel, and keeps walking straight past your doormat. Anybody who answers a wave stops for it, so time it well. You owe Una a greeting too.",
+  tip: "Wave to Una from the south-east, and step into line between her and Vic. It's Vic's wave that stops Tom, so start when he's two steps short of the mat.",
+  par: 18,
+  map: """
+    # # # # # # # # # # # # #
+    % T . . . . . _ . . . . %
+    * * * % % * * * * % % * *
+    . . . . . . . . U . . . .
+    @ . . . . . . . . . . . >
+    . . . . . . . . . . . . .
+    . . . . . . . . . . . . .
+    % . . . . . . V . . . . %
+    """,
+  others: [
+    cast("Tom", :postman, :east),
+    cast("Una", :acquaintance, :east),
+    cast("Vic", :bystander, :north),
+  ],
+)
+
+const passing_by = Level(
+  title: "Passing By",
+  story: "Walt and Xena were at school together, and are looking in opposite directions. Nobody else is standing still long enough to help.",
+  tip: "Wave to Walt from the west just as Zoe turns around at the top, and step north. Once he's waving to Zoe, Xena is in line too.",
+  par: 15,
+  map: """
+    % . . . . . . . . . . . %
+    . . . . Z . X . . . . . .
+    . . . . . . . . . . . . .
+    . . . . . ~ ~ ~ W . . . >
+    @ . . . . ~ # ~ . . . . .
+    . . . . A ~ ~ ~ . . . . .
+    . . . . . . . . . . . . .
+    % . . . . . . . . . . . %
+    """,
+  others: [
+    cast("Abe", :walker, :south),
+    cast("Walt", :old_friend, :south),
+    cast("Xena", :old_friend, :north_east),
+    cast("Zoe", :walker, :north),
   ],
 )

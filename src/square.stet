@@ -54,7 +54,7 @@ pub fn Square.is_hopeless(self) -> Bool {
 // Returns whether a goal needs no more waves, but only time.
 fn Square.is_on_its_way(self, goal: Goal) -> Bool {
   match goal {
-    :get_wave(_) | :distract(_) | :reunite(_, _) => false
+    :get_wave(_) | :stop_at_door(_) | :distract(_) | :reunite(_, _) => false
     :empty_bench => @ids().all(id => not @is_seated(id) or @has_waved(id))
     :bring_together(a, b) => @have_noticed(a, b)
   }
@@ -113,12 +113,22 @@ fn Square.act(edit self, id: Id) {
   is_distracted = distracted_for > 0
   match @level.cast[id].role {
     :player | :bystander | :acquaintance | :old_friend => {}
+    :walker | :postman => if not is_distracted { @stroll(id) }
     :bore => if not is_distracted { @people[id].facing = @level.cast[id].facing }
     :sitter => if @is_seated(id) and @has_waved(id) { _ = @step(id, @level.cast[id].facing) }
     :shy => if @has_found_partner(id) and not is_answering {
       @approach(id, level.partner(@level.cast, id))
     }
   }
+}
+
+// A walker goes up and down one line, and spends a step turning around when the way is blocked.
+fn Square.stroll(edit self, id: Id) {
+  outward = @level.cast[id].facing
+  heading = if @people[id].is_walking_back { outward.opposite() } else { outward }
+  if @step(id, heading) { return }
+  @people[id].is_walking_back = not @people[id].is_walking_back
+  @people[id].facing = heading.opposite()
 }
 
 fn Square.approach(edit self, id: Id, other: Id) {
@@ -137,6 +147,7 @@ fn Square.turn_heads(edit self) {
 fn Square.meets(self, goal: Goal) -> Bool {
   match goal {
     :get_wave(id) | :distract(id) => @has_waved(id)
+    :stop_at_door(id) => @is_waving(id) and @level.ground.tile(@people[id].at) is :doormat
     :empty_bench => not @ids().any(id => @is_seated(id))
     :reunite(a, b) => @have_noticed(a, b)
     :bring_together(a, b) =>

@@ -115,3 +115,33 @@ test "being collared in the gateway isn't a win" {
   expect after(level_with("@ . > . . . B", [cast("B", :bore, :west)]), "Brr").is_won()
   expect not after(level_with("@ . > . . B", [cast("B", :bore, :west)]), "Brr").is_won()
 }
+
+fn postal_round() -> Level {
+  level_with("# . A _ . # . . . . . . > . . . . . . . . . . . . . . . . @", [
+    cast("A", :postman, :east),
+  ])
+}
+
+fn columns_of_walker(script: Str) -> List<Int> {
+  List.filled_by(
+    script.size + 1,
+    moves => Int(after(postal_round(), script[..moves]).people[1].at.x),
+  )
+}
+
+test "a walker goes up and down, and takes a step to turn around" {
+  expect columns_of_walker("........") == [2, 3, 4, 4, 3, 2, 1, 1, 2]
+}
+
+test "a walker who answers stops for four steps, and then carries on the same way" {
+  expect columns_of_walker(".A......") == [2, 3, 3, 3, 3, 3, 3, 4, 4]
+}
+
+test "a walker turns back at the player" {
+  expect columns_of_walker("luu...") == [2, 3, 4, 4, 3, 3, 4]
+}
+
+test "the postman has to stop on the mat, and not just pass over it" {
+  expect after(postal_round(), ".A.").has_every_goal()
+  expect not after(postal_round(), "A...........").has_every_goal()
+}

@@ -24,6 +24,7 @@ pub fn goal(square: Square, wanted: Goal) -> Text {
     :get_wave(id) => "Make {name(square, id)} wave"
     :empty_bench => "Empty the bench"
     :distract(id) => "Distract {name(square, id)}"
+    :stop_at_door(id) => "Stop {name(square, id)} on the mat"
     :reunite(a, b) => "Reunite {name(square, a)} & {name(square, b)}"
     :bring_together(a, b) => "Bring {name(square, a)} to {name(square, b)}"
   }
@@ -127,6 +128,7 @@ fn action(square: Square, wave: Wave) -> Text {
 fn verb(square: Square, id: Id) -> Text {
   match square.level.cast[id].role {
     :sitter if not square.is_seated(id) => "is up, and waves at"
+    :walker | :postman => "stops to wave at"
     else => "waves back at"
   }
 }
