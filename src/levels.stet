@@ -11,6 +11,8 @@ pub const all: List<Level> = [
   the_bore,
   the_post,
   passing_by,
+  two_bores,
+  market_day,
 ]
 
 fn cast(name: Str, role: Role, facing: Direction) -> Character { Character { name, role, facing } }
@@ -184,5 +186,54 @@ const passing_by = Level(
     cast("Walt", :old_friend, :south),
     cast("Xena", :old_friend, :north_east),
     cast("Zoe", :walker, :north),
+  ],
+)
+
+const two_bores = Level(
+  title: "Two Bores",
+  story: "Basil is holding forth by the bridge, and Cora has the way to the gate covered. If only they'd both take an interest in something across the water.",
+  tip: "Cross the bridge and wave to Eli from just south of it. Step south, so that his answer catches Dot as well as Basil, and stay out of Cora's way until she's turned.",
+  par: 16,
+  map: """
+    % . . . E ~ . . . . . . %
+    . . . . . ~ . . . . . . .
+    . . . . . ~ . . . . . . .
+    . . . . . ~ B . . . . . .
+    @ . . . . . . . . . . . .
+    . . . . . ~ . . . . C * *
+    . . . . . ~ . D . . . . >
+    % . . . . ~ . . . . * * %
+    """,
+  others: [
+    cast("Basil", :bore, :north_west),
+    cast("Cora", :bore, :west),
+    cast("Dot", :bystander, :north_west),
+    cast("Eli", :bystander, :south_west),
+  ],
+)
+
+const market_day = Level(
+  title: "Market Day",
+  story: "Everybody is out today. Gran wants the bench, Ida and Jun still haven't spoken, and Quill has a new story. One wave should do it.",
+  tip: "Wave to Leo from just south of the pillar, and step east. He'll never see it, but Jun and Quill will. Then keep to the south.",
+  par: 15,
+  map: """
+    % * # # * * * * * # # * %
+    . . . . * G = H * . J . .
+    . . . . . . . . . . . . .
+    . . . K . . . . L . . . .
+    @ . . # . . . . . . Q * *
+    . . . . . . ~ . . . . . >
+    . . . . . . . . . . ~ ~ ~
+    % . . . . . I . . . ~ ~ ~
+    """,
+  others: [
+    cast("Gil", :sitter, :south),
+    cast("Hana", :sitter, :south),
+    cast("Ida", :shy, :north),
+    cast("Jun", :shy, :west),
+    cast("Kay", :bystander, :south_east),
+    cast("Leo", :bystander, :north),
+    cast("Quill", :bore, :south_west),
   ],
 )
