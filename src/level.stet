@@ -8,7 +8,7 @@ pub table Role | label: Str {
   player       | ""
   bystander    | ""
   acquaintance | "knows you"
-  old_friend   | "an old friend"
+  old_friend   | "old friend"
   shy          | "shy"
   walker       | "out walking"
   postman      | "with the post"

@@ -1,6 +1,7 @@
 // A Session runs the view with no terminal.
 
 import ./levels
+import ./solver
 
 // Returns the text on the screen after these keys are typed in the first square.
 fn screen_after(keys: Str) -> Text { screen_from_menu("\r{keys}") }
@@ -120,4 +121,86 @@ test "a visit to the menu doesn't lose an unfinished square" {
 test "t shows a tip until the next step" {
   expect screen_after("t").contains("Line them up.")
   expect screen_after("td") == screen_after("d")
+}
+
+// An ellipsis is how the widgets show that some text didn't fit.
+fn expect_to_fit(screen: Str) { expect not screen.contains("…") }
+
+fn press(edit session: ui.Session, edit app: App, keys: Str) -> Text {
+  session.send_keys(keys)
+  screen = render(edit session, edit app)
+  expect_to_fit(screen)
+  screen
+}
+
+table key_for(letter: Char) -> Str {
+  'u'  => "w"
+  'd'  => "s"
+  'l'  => "a"
+  'r'  => "d"
+  else => "."
+}
+
+test "the whole game can be won by its keys, and every screen on the way fits" {
+  set_time_limit(120s)
+  var app = App.new(), session = ui.Session.new((80, 24))
+  for puzzle in levels.all {
+    _ = press(edit session, edit app, "\r")
+    expect press(edit session, edit app, "t").contains("Tip:")
+    for letter in (solver.shortest_win(puzzle) else panic("it can't be won")).chars {
+      if letter is 'A'..='Z' {
+        var screen = press(edit session, edit app, " ")
+        while not screen.contains("Wave to {letter}") {
+          screen = press(edit session, edit app, "\t")
+        }
+
+        _ = press(edit session, edit app, " ")
+      } else {
+        _ = press(edit session, edit app, key_for(letter))
+      }
+    }
+
+    _ = press(edit session, edit app, "v")
+    for _ in 0..20 {
+      expect press(edit session, edit app, "d").contains("meant for")
+    }
+
+    expect press(edit session, edit app, "v").contains("Nobody could have done it in fewer.")
+  }
+
+  expect press(edit session, edit app, "\r").contains("Every square crossed.")
+}
+
+test "any keys in any square leave a screen that fits" (square: u8, choices: List<u8>) {
+  keys = [
+    "w",
+    "a",
+    "s",
+    "d",
+    "d",
+    "d",
+    " ",
+    " ",
+    " ",
+    ".",
+    "\t",
+    "\r",
+    "e",
+    "t",
+    "u",
+    "r",
+    "v",
+    escape,
+  ]
+  var app = App.new(), session = ui.Session.new((80, 24))
+  _ = press(edit session, edit app, "s".repeat(square % levels.all.size) + "\r")
+  for choice in choices.first_items(60) {
+    _ = press(edit session, edit app, keys[choice % keys.size])
+  }
+}
+
+test "a terminal of any size can be drawn on" (columns: u8, rows: u8) {
+  var app = App.new(), session = ui.Session.new((Int(columns), Int(rows)))
+  session.send_keys("\r")
+  expect render(edit session, edit app).contains("Make Ada wave") == (columns >= 80 and rows >= 24)
 }
