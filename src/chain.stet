@@ -66,6 +66,14 @@ pub fn Chain.choice(self, ground: Ground, people: [Person], id: Id) -> Id? {
     id != you and waver < @crowd and not @waves.has(Wave { by: id, meant_for: waver })
   }
 
+  // Nobody answers a wave that they can't see, or that isn't aimed their way.
+  claim if result is some(waver) {
+    sight.can_see(ground, people[id], people[waver].at) and any wave in @in_air() {
+      wave.by == waver
+        and sight.is_aimed_at(people[waver].at, people[wave.meant_for].at, people[id].at)
+    }
+  }
+
   // They choose the nearest.
   claim if result is some(waver) {
     every wave in @in_air() {

@@ -14,6 +14,7 @@ pub table Tile | symbol: Char | is_walkable: Bool | is_tall: Bool {
 
 pub type Ground { tiles: List<Tile>, pub readonly tall_cells: List<Cell> }
   where tiles.size == grid.width * grid.height
+  claim @tall_cells == grid.cells.filter(cell => @tiles[cell.index()].is_tall)
 
 // `tiles` is in reading order.
 pub fn Ground.new(take tiles: List<Tile>) -> Ground {

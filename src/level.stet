@@ -40,6 +40,9 @@ pub data Level {
   start: List<Person>,
   goals: List<Goal>,
 }
+  where every a in 0..start.size {
+    every b in 0..a { start[a].at != start[b].at }
+  } and every somebody in start { ground.tile(somebody.at) is :paving | :bench }
 
 // `map` has a symbol for each cell, with spaces between them. The player is `@`. The maps are part
 // of the program, so a mistake in one is a panic, which stops the build.

@@ -16,6 +16,14 @@ pub type Square {
   pub readonly achieved: List<Goal> = [],
   pub readonly steps: Size = 0,
 }
+  // No two people are ever in the same place.
+  claim every a in 0..@people.size {
+    every b in 0..a { @people[a].at != @people[b].at }
+  }
+  // Nobody is ever in the water, a flower bed, a tree or a wall.
+  claim every somebody in @people {
+    @level.ground.tile(somebody.at) is :paving | :gate | :doormat | :bench
+  }
 
 pub fn Square.new(level: Level) -> Square {
   Square { level: Frozen.of(level), people: level.start }
@@ -80,6 +88,24 @@ pub fn Square.takers(self, waver: Id) -> List<Id> {
 
 // Returns false, and changes nothing, if the move isn't possible or the game is over.
 pub fn Square.play(edit self, move: Move) -> Bool {
+  claim result or identical(self, old self)
+  claim if move is :wait { result == not (old self).is_over() }
+  claim if move is :wave(id) {
+    result == (not (old self).is_over() and (old self).can_wave_to(id))
+  }
+
+  // There's only one wave, and it doesn't move anybody.
+  claim if move is :wave(_) and (old @chain) is not none { not result }
+  claim if move is :wave(_) { @people == old @people }
+
+  // A chain is never dropped or restarted, and a step moves it on by one beat until it's over.
+  claim if (old @chain) is some(was) {
+    @chain is some(now)
+      and now.beats == was.beats + if result and not was.is_over() { 1 } else { 0 }
+  }
+
+  claim if (old @chain) is none and move is not :wave(_) { @chain is none }
+
   if @is_over() { return false }
 
   // People react to the waves as they saw them, before anybody moved.
