@@ -14,7 +14,9 @@ pub fn handle(edit app: App) {
     :aiming(target) => handle_aiming(edit app, target)
     :replaying(replay) => handle_replay(edit app, replay.is_playing)
   }
+}
 
+pub fn handle_quit() {
   if ui.is_pressed(:char('q'), help: "quit") { ui.quit() }
 }
 

@@ -33,9 +33,9 @@ pub fn Square.ids(self) -> List<Id> { List.filled_by(@people.size, id => id) }
 
 pub fn Square.has_every_goal(self) -> Bool { @level.goals.all(goal => @achieved.has(goal)) }
 
-pub fn Square.is_won(self) -> Bool {
-  @level.ground.tile(@people[you].at) is :gate and @has_every_goal() and @captor() is none
-}
+pub fn Square.is_at_gate(self) -> Bool { @level.ground.tile(@people[you].at) is :gate }
+
+pub fn Square.is_won(self) -> Bool { @is_at_gate() and @has_every_goal() and @captor() is none }
 
 // Returns a bore who would collar the player in this cell.
 pub fn Square.bore_near(self, cell: Cell) -> Id? {

@@ -3,6 +3,7 @@ import extra/term_ui as ui
 import extra/tui { Style }
 import ./app { App }
 import ./board { Highlight }
+import ./chain { Wave }
 import ./keys
 import ./menu
 import ./person { you }
@@ -24,17 +25,24 @@ pub fn show(edit app: App) {
         match app.mode {
           :choosing(id) => menu.show(app, id)
           :walking => play_screen(app, :waves, app.notice else words.narration(app.attempt.now))
-          :aiming(id) => play_screen(app, :waves, words.aim(app.preview(), id))
+          :aiming(id) => play_screen(
+            app,
+            :meaning_of(Wave { by: you, meant_for: id }),
+            words.aim(app.preview(), id),
+          )
           :looking(id) => play_screen(app, :view_of(id), words.view(app.attempt.now, id))
           :replaying(replay) => replay_screen(replay)
         }
 
         ui.key_help()
       })
+
+      // A player who can't see the square shouldn't be able to move in it.
+      keys.handle(edit app)
     }
   })
 
-  keys.handle(edit app)
+  keys.handle_quit()
 }
 
 fn play_screen(app: App, highlight: Highlight, message: Str) {

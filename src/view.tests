@@ -204,3 +204,22 @@ test "a terminal of any size can be drawn on" (columns: u8, rows: u8) {
   session.send_keys("\r")
   expect render(edit session, edit app).contains("Make Ada wave") == (columns >= 80 and rows >= 24)
 }
+
+test "the one that a wave would be meant for is in brackets" {
+  expect screen_after("w ").contains("[A←]") and screen_after("w d").contains("[B↑]")
+}
+
+test "the gate says why it won't do yet" {
+  expect screen_after("d".repeat(12)).contains("You can't leave yet.")
+}
+
+test "a terminal that's too small says so, and only takes q" {
+  var app = App.new(), session = ui.Session.new((60, 20))
+  expect press(edit session, edit app, "\rdd").contains("at least 80 by 24")
+  session.resize((80, 24))
+  expect render(edit session, edit app) == screen_from_menu("")
+
+  session.resize((60, 20))
+  _ = press(edit session, edit app, "q")
+  expect session.has_quit()
+}

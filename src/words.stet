@@ -74,7 +74,14 @@ pub fn narration(square: Square) -> Text {
   if square.is_won() { return victory(square) }
 
   if square.captor() is some(bore) { return capture(square, bore) }
-  chain = square.chain else return square.level.story
+  chain = square.chain else {
+    return if square.is_at_gate() {
+      "You can't leave yet. You still have a wave to give."
+    } else {
+      square.level.story
+    }
+  }
+
   if square.is_hopeless() {
     return "The waving has died down, and you've had your one wave. Undo with u, or restart with r."
   }
