@@ -52,6 +52,19 @@ pub fn Square.captor(self) -> Id? { @bore_near(@people[you].at) }
 
 pub fn Square.is_over(self) -> Bool { @is_won() or @captor() is not none }
 
+// Returns whether the player could walk to the gate if everybody else kept still.
+pub fn Square.has_way_out(self) -> Bool {
+  gate = grid.cells.first_where(cell => @level.ground.tile(cell) is :gate)
+    else panic("every square has a gate")
+  from = @people[you].at
+  if from == gate { return true }
+  @is_safe(gate)
+    and (from.distance_squared(gate) == 1
+      or paths.first_step(from, gate, cell => @is_safe(cell)) is not none)
+}
+
+fn Square.is_safe(self, cell: Cell) -> Bool { @is_free(cell) and @bore_near(cell) is none }
+
 // Returns whether the chain has ended without doing what some goal needs.
 pub fn Square.is_hopeless(self) -> Bool {
   @chain is some(chain)
@@ -159,8 +172,9 @@ fn Square.stroll(edit self, id: Id) {
 
 fn Square.approach(edit self, id: Id, other: Id) {
   (from, to) = (@people[id].at, @people[other].at)
-  if paths.first_step(from, to, cell => @is_free(cell)) is some(direction) {
-    _ = @step(id, direction)
+  match paths.first_step(from, to, cell => @is_free(cell)) {
+    some(direction) => _ = @step(id, direction)
+    none => @people[id].facing = from.direction_to(to)
   }
 }
 

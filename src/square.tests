@@ -64,7 +64,10 @@ test "shy people only walk over once they've noticed each other, and go around t
 
   waiting = after(pair_of(:shy), "A....")
   expect not waiting.has_every_goal() and not waiting.is_hopeless()
+  together = after(pair_of(:shy), "A..........")
+  (a, b) = (together.people[1], together.people[2])
   expect after(pair_of(:shy), "A........").has_every_goal()
+  expect a.at.next(a.facing) == b.at and b.at.next(b.facing) == a.at
 }
 
 test "a chain that ends too soon leaves the square hopeless" {

@@ -36,7 +36,7 @@ test "e shows what each person can see, and then stops" {
 }
 
 test "aiming shows who would take the wave, and can be called off" {
-  expect screen_after("ww ").contains("Wave to Ada? Ada and Bruno would take it")
+  expect screen_after("ww ").contains("Wave to Ada? Ada and Bruno would wave back")
   expect screen_after("ww " + each("d", "\t", "a")).contains("Wave to Bruno?")
   expect screen_after("ww dd") == screen_after("ww ")
   expect screen_after("ww \x1b") == screen_after("ww")

@@ -34,7 +34,7 @@ pub fn goal(square: Square, wanted: Goal) -> Text {
 pub fn aim(preview: Square, target: Id) -> Text {
   takers = preview.takers(you)
   outcome = if takers.is_empty() { "Nobody" } else { names(preview, takers) }
-  "Wave to {name(preview, target)}? {outcome} would take it for their own."
+  "Wave to {name(preview, target)}? {outcome} would wave back."
 }
 
 pub fn view(square: Square, id: Id) -> Text {
@@ -86,17 +86,14 @@ pub fn narration(square: Square) -> Text {
     return "The waving has died down, and you've had your one wave. Undo with u, or restart with r."
   }
 
-  if chain.is_over() {
-    advice = if square.has_every_goal() {
-      "Head for the gate."
-    } else {
-      "Give them time, and room."
-    }
-
-    return "The waving has died down. {advice}"
-  }
-
+  if chain.is_over() { return "The waving has died down. {advice(square)}" }
   "{chain.in_air().map(wave => action(square, wave)).join(" ")} {doubts(square)}"
+}
+
+fn advice(square: Square) -> Text {
+  if not square.has_every_goal() { return "Give them time, and room." }
+  if square.has_way_out() { return "Head for the gate." }
+  "The way to the gate is blocked. If it stays that way, undo with u, or restart with r."
 }
 
 const anecdotes = [

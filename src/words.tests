@@ -13,3 +13,11 @@ test "the replay says why a wave went unanswered" {
   expect excuse(after(three, "A.."), Wave { by: 3, meant_for: 1 }) == "chose B's wave over it"
   expect excuse(after(three, "A..."), Wave { by: 1, meant_for: 2 }) == "had already answered A"
 }
+
+test "once the waving is over, the player is only sent to the gate if there's a way to it" {
+  open = level_with("@ . . . . > . . . . . . B", [cast("B", :bore, :west)])
+  expect narration(after(open, each("B..", "B..rrrr"))).ends_with("Head for the gate.")
+
+  watched = level_with("@ . . . . . . . . . > . B", [cast("B", :bore, :west)])
+  expect narration(after(watched, "B..")).contains("The way to the gate is blocked.")
+}
