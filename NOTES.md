@@ -29,3 +29,9 @@
   even in the gateway, and even if it's the bore who turned. That ends the attempt.
 - A walker goes up and down one line, and spends a step turning around at anything in the way,
   including the player. After answering, they stand for four steps and then carry on as before.
+- The wave itself takes no time, and nor does bumping into something. Waiting counts as a step.
+- People choose what to answer from where everybody stood before the player's step, and aim their
+  answers at where the wavers are after it.
+- Whoever answers turns to the nearest of eight directions, and stays turned. Only a bore looks back.
+- A replay has the waves up to the present. If the player leaves or is collared in the middle of a
+  chain, its last waves are shown with the people who were about to answer them.
