@@ -46,3 +46,23 @@ pub fn after(level: Level, script: Str) -> Square {
 
   square
 }
+
+// A wave to B is answered by B and D together. B's answer then catches C, and D's catches A.
+pub fn two_answers() -> Level {
+  map = """
+    . . . . . . . . . . . . >
+    . . A . . . . . . . . . .
+    . . . . . . . . . . . . .
+    . . . . . . . . . . . . B
+    . . . . . @ . . . . . . .
+    . . . . . . . . . . . . D
+    . . . . . . . . . . . . .
+    . . C . . . . . . . . . .
+    """
+  level_with(map, [
+    cast("A", :bystander, :east),
+    cast("B", :bystander, :west),
+    cast("C", :bystander, :east),
+    cast("D", :bystander, :west),
+  ])
+}

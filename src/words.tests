@@ -1,4 +1,4 @@
-import ./helpers { after, cast, level_with }
+import ./helpers { after, cast, level_with, two_answers }
 
 test "the replay says why a wave went unanswered" {
   turned_away = level_with("@ . . A . . . . . . . . >", [cast("A", :bystander, :east)])
@@ -20,4 +20,28 @@ test "once the waving is over, the player is only sent to the gate if there's a 
 
   watched = level_with("@ . . . . . . . . . > . B", [cast("B", :bore, :west)])
   expect narration(after(watched, "B..")).contains("The way to the gate is blocked.")
+}
+
+test "the replay names everybody who took a wave by mistake, and nobody else" {
+  // The wave is for C. E has her back to it, and F is too far to the side.
+  level = level_with("@ . A . B . C . D . E . > . F", [
+    cast("A", :bystander, :west),
+    cast("B", :bystander, :west),
+    cast("C", :bystander, :west),
+    cast("D", :bystander, :west),
+    cast("E", :bystander, :east),
+    cast("F", :bystander, :west),
+  ])
+  expect reveal_wave(after(level, "C"), Wave { by: you, meant_for: 3 })
+    == "Your wave was meant for C, who was right to take it.\nA, B and D took it by mistake."
+  expect reveal_wave(after(level, "E"), Wave { by: you, meant_for: 5 })
+    == "Your wave was meant for E, who never saw it.\nA, B, C and D took it by mistake."
+}
+
+test "the replay blames each mistake on the wave that caused it" {
+  square = after(two_answers(), "B.")
+  expect reveal_wave(square, Wave { by: 2, meant_for: you })
+    == "B's wave was meant for you.\nC took it by mistake."
+  expect reveal_wave(square, Wave { by: 4, meant_for: you })
+    == "D's wave was meant for you.\nA took it by mistake."
 }
