@@ -1,20 +1,10 @@
 import ./helpers { after, at, cast, level_with, two_answers }
+import ./level { Level }
 
-// Returns the board as it's drawn, with each line padded to the full width.
-fn drawn(square: Square, highlight: Highlight) -> List<List<Char>> {
+fn cells_with(mark: Char, square: Square, highlight: Highlight) -> List<Cell> {
   var frame = Frame.new((columns, rows))
   draw(edit frame, square, highlight)
-  "{frame.text()}{"\n".repeat(rows)}".lines().map(line => "{line}{" ".repeat(columns)}".char_list())
-}
-
-// Returns the cells whose pictures have this character, in reading order.
-fn cells_with(mark: Char, square: Square, highlight: Highlight) -> List<Cell> {
-  lines = drawn(square, highlight)
-  grid.cells.filter(
-    cell => lines[2 * cell.y..2 * cell.y + 2].any(
-      line => line[4 * cell.x..4 * cell.x + 4].has(mark)
-    )
-  )
+  helpers.cells_with(mark, helpers.pictures(frame.text(), margin: 0))
 }
 
 test "in a replay, only those who took the wave that's shown have a question mark" {
@@ -32,4 +22,25 @@ test "in a replay, only the one whose wave is shown has an arm up" {
   expect cells_with('\\', square, :meaning_of(Wave { by: 4, meant_for: you })) == [d]
   expect cells_with('\\', square, :waves) == [b, d]
   expect cells_with('/', after(two_answers(), "B"), :waves) == [square.people[you].at]
+}
+
+fn behind_a(scenery: Str) -> Level {
+  level_with("@ . A . {scenery} . . . . . . . >", [cast("A", :bystander, :west)])
+}
+
+test "a wave isn't drawn on ground that a tree or a wall hides from the waver" {
+  highlight = each(Highlight.waves, Highlight.meaning_of(Wave { by: you, meant_for: 1 }))
+  hidden = cells_with(':', after(behind_a(each("%", "#")), "A"), highlight)
+  expect hidden.filter(cell => cell.y == 0 and cell.x > 2) == [at(3, 0)]
+  expect hidden.filter(cell => cell.y == 1) == [at(3, 1), at(4, 1), at(5, 1), at(6, 1), at(7, 1)]
+
+  open = cells_with(':', after(behind_a(each("*", "~")), "A"), highlight)
+  expect open.has(at(5, 0)) and open.has(at(11, 0)) and open.has(at(8, 1))
+}
+
+test "the view that's shaded is the chosen person's, and stops at a tree" {
+  square = Square(level_with(". % . A . . . . @ . . . >", [cast("A", :bystander, :west)]))
+  in_view = cells_with('+', square, :view_of(1))
+  expect in_view.filter(cell => cell.y == 0) == [at(2, 0)]
+  expect in_view.filter(cell => cell.y == 7) == [at(0, 7), at(1, 7), at(2, 7), at(3, 7)]
 }

@@ -66,3 +66,17 @@ pub fn two_answers() -> Level {
     cast("D", :bystander, :west),
   ])
 }
+
+// Cuts a drawn board into the eight characters of each cell, in reading order. The board starts
+// `margin` from the top and the left of the screen.
+pub fn pictures(screen: Str, margin: Size) -> List<List<Char>> {
+  lines = screen.lines().map(line => "{line}{" ".repeat(4 * grid.width)}".char_list())
+  grid.cells.map(cell => {
+    (column, row) = (margin + 4 * cell.x, margin + 2 * cell.y)
+    lines[row][column..column + 4] + lines[row + 1][column..column + 4]
+  })
+}
+
+pub fn cells_with(mark: Char, drawn: [List<Char>]) -> List<Cell> {
+  grid.cells.filter(cell => drawn[cell.index()].has(mark))
+}

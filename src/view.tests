@@ -1,6 +1,12 @@
 // A Session runs the view with no terminal.
 
+import random
+import ./grid
+import ./helpers { cells_with }
 import ./levels
+import ./person { Id }
+import ./replay { Scene }
+import ./sight
 import ./solver
 
 // Returns the text on the screen after these keys are typed in the first square.
@@ -222,4 +228,86 @@ test "a terminal that's too small says so, and only takes q" {
   session.resize((60, 20))
   _ = press(edit session, edit app, "q")
   expect session.has_quit()
+}
+
+// Checks every mark on the board against the rules. `shown` has the waves that it should show, and
+// `viewer` is the person whose eyes the player is looking through.
+fn check_board(screen: Str, square: Square, shown: [Wave], viewer: Id?) {
+  (ground, people) = (square.level.ground, square.people)
+  drawn = helpers.pictures(screen, margin: 1)
+  for id, somebody in people {
+    picture = drawn[somebody.at.index()]
+    if id == you {
+      expect picture[5] == '@'
+    } else {
+      expect "{picture[5]}{picture[6]}"
+        == "{square.level.cast[id].initial()}{somebody.facing.arrow}"
+    }
+
+    expect (picture.has('/') or picture.has('\\')) == shown.any(wave => wave.by == id)
+    expect picture.has('?') == shown.any(wave => square.choice(id) == some(wave.by))
+  }
+
+  for cell in grid.cells {
+    if ground.tile(cell) is not :paving or people.any(other => other.at == cell) { continue }
+    is_covered = shown.any(wave => {
+      from = people[wave.by].at
+      sight.is_aimed_at(from, people[wave.meant_for].at, cell)
+        and sight.is_clear(ground, from, cell)
+    })
+
+    expected = if viewer is some(id) {
+      if sight.can_see(ground, people[id], cell) { '+' } else { '.' }
+    } else if square.bore_near(cell) is not none {
+      '!'
+    } else if is_covered {
+      ':'
+    } else {
+      '.'
+    }
+
+    // The dotted line to whom a wave is meant for goes over the shading.
+    mark = drawn[cell.index()][5]
+    if mark != '•' { expect (cell, mark) == (cell, expected) }
+  }
+}
+
+fn check_screen(screen: Str, app: App) {
+  now = app.attempt.now
+  match app.mode {
+    :choosing(_) => {}
+    :walking => check_board(screen, now, now.in_air(), none)
+    :looking(id) => check_board(screen, now, now.in_air(), id)
+    :aiming(id) => {
+      var waved = copy now
+      expect waved.play(:wave(id))
+      check_board(screen, waved, [Wave { by: you, meant_for: id }], none)
+    }
+    :replaying(replay) => {
+      Scene { square, wave } = replay.scene()
+      check_board(screen, square, [wave], none)
+      drawn = helpers.pictures(screen, margin: 1)
+      expect cells_with('[', drawn) == [square.people[wave.meant_for].at]
+    }
+  }
+}
+
+test "the board's marks are true in any square, while walking, looking, aiming and replaying" (
+  seed: u64,
+) {
+  var rng = random.new(seed), app = App.new(), session = ui.Session.new((80, 24))
+  _ = press(edit session, edit app, "s".repeat(rng.below(levels.all.size)) + "\r")
+  for (count, choices) in [
+    (12, "wsddde"),
+    (1, " "),
+    (3, "\t\t "),
+    (8, "  wasde"),
+    (1, "v"),
+    (6, "d"),
+  ] {
+    for _ in 0..count {
+      screen = press(edit session, edit app, "{Char(choices[rng.below(choices.size)])}")
+      check_screen(screen, app)
+    }
+  }
 }
