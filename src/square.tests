@@ -70,6 +70,17 @@ test "shy people only walk over once they've noticed each other, and go around t
   expect a.at.next(a.facing) == b.at and b.at.next(b.facing) == a.at
 }
 
+test "shy people who only touch at a corner aren't together" {
+  map = """
+    . A ~ . . . . . . . . . >
+    . ~ B ~ . . . . . . . . .
+    . . ~ @ . . . . . . . . .
+    """
+  level = level_with(map, [cast("A", :shy, :south_east), cast("B", :shy, :north_west)])
+  square = after(level, "A........")
+  expect square.has_found_partner(1) and not square.has_every_goal()
+}
+
 test "a chain that ends too soon leaves the square hopeless" {
   expect after(pair_of(each(:old_friend, :shy)), "rrrAd.").is_hopeless()
 }
