@@ -1,18 +1,33 @@
 // Who can see what. It's all in whole numbers, so no rounding ever decides a close call.
+part proofs/sight
+
 import ./grid { Cell, Direction }
 import ./ground { Ground }
 import ./person { Person }
 
 // A person's field of view is everything ahead and to either side, unless something tall hides it.
 pub fn can_see(ground: Ground, viewer: Person, cell: Cell) -> Bool {
-  // Nobody has eyes in the back of their head.
-  claim if result and viewer.facing is :north { cell.y <= viewer.at.y }
-  claim if result and viewer.facing is :south { cell.y >= viewer.at.y }
-  claim if result and viewer.facing is :east { cell.x >= viewer.at.x }
-  claim if result and viewer.facing is :west { cell.x <= viewer.at.x }
+  claim result
+    == (cell != viewer.at and not is_behind(viewer, cell) and is_clear(ground, viewer.at, cell))
 
   ahead = (cell.x - viewer.at.x) * viewer.facing.dx + (cell.y - viewer.at.y) * viewer.facing.dy
   cell != viewer.at and ahead >= 0 and is_clear(ground, viewer.at, cell)
+}
+
+// Nobody has eyes in the back of their head. This is spelled out for each facing, so that it
+// doesn't rest on the table of directions as the code does.
+spec fn is_behind(viewer: Person, cell: Cell) -> Bool {
+  (east, south) = (cell.x - viewer.at.x, cell.y - viewer.at.y)
+  match viewer.facing {
+    :north => south > 0
+    :north_east => south > east
+    :east => east < 0
+    :south_east => south + east < 0
+    :south => south < 0
+    :south_west => east > south
+    :west => east > 0
+    :north_west => south + east > 0
+  }
 }
 
 // A wave spreads by one cell to each side for every three that it travels.
@@ -23,9 +38,23 @@ pub fn is_aimed_at(from: Cell, target: Cell, cell: Cell) -> Bool {
   // A wave reaches the one that it's meant for, and never the waver.
   claim if cell == target and cell != from { result }
   claim if cell == from { not result }
+  claim result == is_in_cone(target.x - from.x, target.y - from.y, cell.x - from.x, cell.y - from.y)
 
+  // Along a row, the spread can be counted in cells.
+  claim if target.y == from.y and target.x > from.x {
+    result == (cell != from and 3 * (cell.y - from.y).abs() <= cell.x - from.x)
+  }
+
+  proof cone_by_slope(target.x - from.x, target.y - from.y, cell.x - from.x, cell.y - from.y)
   along = (target.x - from.x) * (cell.x - from.x) + (target.y - from.y) * (cell.y - from.y)
   along > 0 and spread * aside(from, target, cell) <= along
+}
+
+// Whether the angle between (aim_x, aim_y) and (x, y) is at most that of a slope of 1 in 3. The
+// square of that angle's cosine is 9/10.
+spec fn is_in_cone(aim_x: Int, aim_y: Int, x: Int, y: Int) -> Bool {
+  dot = aim_x * x + aim_y * y
+  dot > 0 and 10 * dot * dot >= 9 * (aim_x * aim_x + aim_y * aim_y) * (x * x + y * y)
 }
 
 // A bore's voice carries a little over three cells.
@@ -46,12 +75,20 @@ pub fn is_in_earshot(ground: Ground, bore: Person, cell: Cell) -> Bool {
 
 // Only tall scenery blocks a line of sight. People see past each other.
 pub fn is_clear(ground: Ground, from: Cell, to: Cell) -> Bool {
+  claim result == every cell: Cell {
+    if ground.tile(cell) is :tree | :wall { not passes_through(cell, from, to) }
+  }
+
+  prove every cell: Cell { grid.cells[cell.index()] == cell }
   not ground.tall_cells.any(tall => is_crossed(tall, from, to))
 }
 
 // Returns whether the line between the centers of two cells goes through `cell`. Grazing one of its
 // corners doesn't count.
 fn is_crossed(cell: Cell, from: Cell, to: Cell) -> Bool {
+  claim result == passes_through(cell, from, to)
+
+  proof passes_through_near_cells(cell, from, to)
   is_between = min(from.x, to.x) <= cell.x <= max(from.x, to.x)
     and min(from.y, to.y) <= cell.y <= max(from.y, to.y)
   is_between and 2 * aside(from, to, cell) < (to.x - from.x).abs() + (to.y - from.y).abs()
@@ -60,4 +97,28 @@ fn is_crossed(cell: Cell, from: Cell, to: Cell) -> Bool {
 // How far `cell` is from the line through `from` and `to`, times the distance between those two.
 fn aside(from: Cell, to: Cell, cell: Cell) -> Int {
   ((to.x - from.x) * (cell.y - from.y) - (to.y - from.y) * (cell.x - from.x)).abs()
+}
+
+spec data Fraction { part: Int, whole: Int }
+
+// Whether some point of the line between the centers of `from` and `to` is strictly inside `cell`.
+spec fn passes_through(cell: Cell, from: Cell, to: Cell) -> Bool {
+  from != to and any way: Fraction { is_inside(cell, from, to, way) }
+}
+
+// Whether the point that's this fraction of the way along the line is strictly inside `cell`.
+spec fn is_inside(cell: Cell, from: Cell, to: Cell, way: Fraction) -> Bool {
+  0 <= way.part <= way.whole
+    and is_within_half(to.x - from.x, cell.x - from.x, way.part, way.whole)
+    and is_within_half(to.y - from.y, cell.y - from.y, way.part, way.whole)
+}
+
+// Whether `length * part / whole` is less than half a cell from `center`.
+spec fn is_within_half(length: Int, center: Int, part: Int, whole: Int) -> Bool {
+  2 * (part * length - whole * center).abs() < whole
+}
+
+// The board draws a wave wherever the waver can see, and people answer if they can see the waver.
+pub proof fn sight_is_mutual(ground: Ground, a: Cell, b: Cell) {
+  claim is_clear(ground, a, b) == is_clear(ground, b, a)
 }
