@@ -19,6 +19,10 @@ pub type Chain {
   // The player waves once, at the start.
   claim @waves.size > 0 and every i in 0..@waves.size { (@waves[i].by == you) == (i == 0) }
   claim every wave in @waves { wave.by < @crowd and wave.meant_for < @crowd }
+  // Nobody has two waves in the air, and those that are there are in the order of the cast.
+  claim every j in @first_in_air..@waves.size {
+    every i in @first_in_air..j { @waves[i].by < @waves[j].by }
+  }
   // Each beat uses up at least one wave.
   claim @beats <= @first_in_air <= @waves.size
 
@@ -84,6 +88,16 @@ pub fn Chain.choice(self, ground: Ground, people: [Person], id: Id) -> Id? {
     }
   }
 
+  // In a tie, they choose whoever is first in the cast.
+  claim if result is some(waver) {
+    every wave in @in_air() {
+      if wave.by < waver and @could_answer(ground, people, id, wave) {
+        people[id].at.distance_squared(people[waver].at)
+          < people[id].at.distance_squared(people[wave.by].at)
+      }
+    }
+  }
+
   candidates = @in_air().filter(wave => @could_answer(ground, people, id, wave))
   candidates.min_by(wave => people[id].at.distance_squared(people[wave.by].at))?.by
 }
@@ -118,6 +132,10 @@ pub fn Chain.advance(edit self, ground: Ground, people: [Person]) {
 
 fn Chain.answers(self, ground: Ground, people: [Person]) -> List<Wave> {
   claim result.all_distinct(wave => wave)
+  claim every j in 0..result.size {
+    every i in 0..j { result[i].by < result[j].by }
+  }
+
   claim every wave in result {
     wave.by != you and wave.by < @crowd and wave.meant_for < @crowd and not @waves.has(wave)
   }

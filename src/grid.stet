@@ -33,6 +33,9 @@ pub const cells: List<Cell> =
 pub fn Cell.index(self) -> Size { @y * width + @x }
 
 pub fn Cell.distance_squared(self, other: Cell) -> Int {
+  // The claims about the nearest wave rest on this.
+  claim result == (other.x - @x).power(2) + (other.y - @y).power(2)
+
   (other.x - @x) * (other.x - @x) + (other.y - @y) * (other.y - @y)
 }
 

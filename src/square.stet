@@ -16,6 +16,7 @@ pub type Square {
   pub readonly achieved: List<Goal> = [],
   pub readonly steps: Size = 0,
 }
+  claim if @chain is some(chain) { chain.crowd == @people.size }
   // No two people are ever in the same place.
   claim every a in 0..@people.size {
     every b in 0..a { @people[a].at != @people[b].at }
@@ -92,7 +93,42 @@ pub fn Square.in_air(self) -> List<Wave> {
 }
 
 // Returns whose wave this person will answer when the player next steps or waits.
-pub fn Square.choice(self, id: Id) -> Id? { (try @chain).choice(@level.ground, @people, id) }
+pub fn Square.choice(self, id: Id) -> Id? {
+  require id < @people.size
+
+  // Nobody answers a wave that they can't see, or that wasn't aimed their way.
+  claim if result is some(waver) {
+    any wave in @in_air() { wave.by == waver and @could_answer(id, wave) }
+  }
+
+  // Everybody who could answer a wave does, and answers only the nearest.
+  claim every wave in @in_air() {
+    if @could_answer(id, wave) { result is some(waver) and not @prefers(id, wave.by, waver) }
+  }
+
+  (try @chain).choice(@level.ground, @people, id)
+}
+
+// Whether this person sees the wave coming their way, and hasn't answered its waver yet.
+spec fn Square.could_answer(self, id: Id, wave: Wave) -> Bool {
+  (from, target) = (@people[wave.by].at, @people[wave.meant_for].at)
+  id != you
+    and sight.can_see(@level.ground, @people[id], from)
+    and sight.is_aimed_at(from, target, @people[id].at)
+    and not @waves().has(Wave { by: id, meant_for: wave.by })
+}
+
+// Whether `a` is nearer to this person than `b` is, or as near and earlier in the cast.
+spec fn Square.prefers(self, id: Id, a: Id, b: Id) -> Bool {
+  to_a = @people[id].at.distance_squared(@people[a].at)
+  to_b = @people[id].at.distance_squared(@people[b].at)
+  to_a < to_b or (to_a == to_b and a < b)
+}
+
+// Every wave so far.
+pub spec fn Square.waves(self) -> [Wave] {
+  if @chain is some(chain) { chain.waves } else { [] }
+}
 
 // Everybody who is about to answer this person's wave.
 pub fn Square.takers(self, waver: Id) -> List<Id> {
@@ -118,6 +154,21 @@ pub fn Square.play(edit self, move: Move) -> Bool {
   }
 
   claim if (old @chain) is none and move is not :wave(_) { @chain is none }
+
+  // The player's wave is for the one they picked. No wave is ever forgotten.
+  claim if result and move is :wave(id) { @in_air() == [Wave { by: you, meant_for: id }] }
+  claim if result { @waves() == (old self).waves() + @in_air() }
+
+  // After a step, the waves in the air are just the answers that people chose before it.
+  claim if result and move is not :wave(_) {
+    every answer in @in_air() { (old self).choice(answer.by) == some(answer.meant_for) }
+  }
+
+  claim if result and move is not :wave(_) {
+    every id in 0..@people.size {
+      if (old self).choice(id) is some(waver) { @in_air().has(Wave { by: id, meant_for: waver }) }
+    }
+  }
 
   if @is_over() { return false }
 
