@@ -22,8 +22,10 @@ pub table Direction | dx: Int | dy: Int | arrow: Str {
 
 pub fn Direction.opposite(self) -> Direction { Direction.all[(Int(self) + 4) % 8] }
 
-// People can face in any direction, but only walk in these.
-pub const walking_directions: List<Direction> = [:north, :east, :south, :west]
+// People can face in any direction, but only walk in these, so nobody squeezes between two corners.
+pub type Heading = Direction where it is :north | :east | :south | :west
+
+pub const walking_directions: List<Heading> = [:north, :east, :south, :west]
 
 // Every cell, in reading order.
 pub const cells: List<Cell> =
@@ -62,10 +64,17 @@ pub fn Cell.direction_to(self, other: Cell) -> Direction {
 
 // Returns none at the edge of the square.
 pub fn Cell.next(self, direction: Direction) -> Cell? {
+  // The claims about where the player walks rest on this.
+  claim match result {
+    some(to) => to.x == @x + direction.dx and to.y == @y + direction.dy
+    none => not (0 <= @x + direction.dx < width and 0 <= @y + direction.dy < height)
+  }
+
   Cell { x: try Column.of(@x + direction.dx), y: try Row.of(@y + direction.dy) }
 }
 
 expect cells.all(cell => cells[cell.index()] == cell)
+expect Direction.all.filter(way => Heading.of(way) is not none) == [:north, :east, :south, :west]
 expect Cell { x: 3, y: 3 }.next(:north_east) == Cell { x: 4, y: 2 }
 expect Cell { x: 0, y: 3 }.next(:west) is none
 expect Cell { x: 3, y: height - 1 }.next(:south) is none

@@ -1,7 +1,7 @@
 // What each key does. A key that's given `help` is listed on the bottom row.
 import extra/term_ui as ui
 import ./app { App, LevelId }
-import ./grid { Direction }
+import ./grid { Heading }
 import ./person { Id }
 
 // How long the replay shows each wave.
@@ -84,7 +84,7 @@ fn handle_replay(edit app: App, is_playing: Bool) {
 }
 
 // The arrows, WASD and HJKL all work.
-fn pressed_direction() -> Direction? {
+fn pressed_direction() -> Heading? {
   if ui.is_pressed(:up) or is_typed("wk") { return :north }
   if ui.is_pressed(:down) or is_typed("sj") { return :south }
   if ui.is_pressed(:left) or is_typed("ah") { return :west }

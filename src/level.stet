@@ -1,7 +1,7 @@
 // A puzzle as it's set: the scenery, and who starts where.
 import ./grid { Cell, Direction }
 import ./ground { Ground, Tile }
-import ./person { Id, Person }
+import ./person { Id, Person, you }
 
 // `label` follows the person's name in the list of who is in the square.
 pub table Role | label: Str {
@@ -24,7 +24,9 @@ pub type Goal =
   | reunite(Id, Id)         // They have to notice each other.
   | bring_together(Id, Id)  // They have to notice each other, and then walk over.
 
+// Walkers set off the way that they face, and sitters get up that way.
 pub data Character { name: Text, role: Role, facing: Direction }
+  where role is not :walker | :postman | :sitter or facing is :north | :east | :south | :west
 
 // The map and the board show a character by the first letter of their name.
 pub fn Character.initial(self) -> Char { Char(@name[0]) }
@@ -40,9 +42,15 @@ pub data Level {
   start: List<Person>,
   goals: List<Goal>,
 }
-  where every a in 0..start.size {
-    every b in 0..a { start[a].at != start[b].at }
-  } and every somebody in start { ground.tile(somebody.at) is :paving | :bench }
+  where cast.size == start.size
+    and cast.size > 0
+    and cast[you].role is :player
+    and every a in 0..start.size {
+      every b in 0..a { start[a].at != start[b].at }
+    }
+    and every id in 0..start.size {
+      ground.tile(start[id].at) == if cast[id].role is :sitter { Tile.bench } else { Tile.paving }
+    }
 
 // `map` has a symbol for each cell, with spaces between them. The player is `@`. The maps are part
 // of the program, so a mistake in one is a panic, which stops the build.

@@ -1,9 +1,9 @@
 // Finds a way across the square, for somebody who is walking over to somebody else.
-import ./grid { Cell, Direction }
+import ./grid { Cell, Heading }
 
 // Returns the first step of a shortest walk that ends beside `to`. It's none if `from` is there
 // already, or if there's no way through.
-pub fn first_step(from: Cell, to: Cell, is_free: fn(Cell) -> Bool) -> Direction? {
+pub fn first_step(from: Cell, to: Cell, is_free: fn(Cell) -> Bool) -> Heading? {
   // The search spreads out from `to`, so the first cell to touch `from` is the one to step to.
   var queue = Deque<Cell>(), seen = Set<Cell>()
   queue.push_back(to)
@@ -11,7 +11,7 @@ pub fn first_step(from: Cell, to: Cell, is_free: fn(Cell) -> Bool) -> Direction?
     for direction in grid.walking_directions {
       next = cell.next(direction) else continue
       if next == from {
-        return if cell == to { none } else { from.direction_to(cell) }
+        return if cell == to { none } else { direction.opposite() }
       }
 
       if is_free(next) and seen.add(next) { queue.push_back(next) }

@@ -1,12 +1,12 @@
 // One moment in a square, and the rules that lead to the next. It knows nothing about the screen.
 import ./chain { Chain, Wave }
-import ./grid { Cell, Direction }
+import ./grid { Cell, Heading }
 import ./level { Goal, Level }
 import ./paths
 import ./person { Id, Person, you }
 import ./sight
 
-pub type Move = walk(Direction) | wait | wave(Id)
+pub type Move = walk(Heading) | wait | wave(Id)
 
 // `chain` is none until the player has waved. A goal stays in `achieved` once it's there.
 pub type Square {
@@ -16,14 +16,19 @@ pub type Square {
   pub readonly achieved: List<Goal> = [],
   pub readonly steps: Size = 0,
 }
+  claim @people.size == @level.cast.size
   claim if @chain is some(chain) { chain.crowd == @people.size }
   // No two people are ever in the same place.
   claim every a in 0..@people.size {
     every b in 0..a { @people[a].at != @people[b].at }
   }
-  // Nobody is ever in the water, a flower bed, a tree or a wall.
-  claim every somebody in @people {
-    @level.ground.tile(somebody.at) is :paving | :gate | :doormat | :bench
+  // Nobody is ever in the water, a flower bed, a tree or a wall, and nobody is on a bench but a
+  // sitter who hasn't got up yet.
+  claim every id, somebody in @people {
+    @level.ground.tile(somebody.at) is :paving | :gate | :doormat
+      or (@level.ground.tile(somebody.at) is :bench
+        and @level.cast[id].role is :sitter
+        and somebody.at == @level.start[id].at)
   }
 
 pub fn Square.new(level: Level) -> Square {
@@ -170,6 +175,22 @@ pub fn Square.play(edit self, move: Move) -> Bool {
     }
   }
 
+  // Nobody jumps or cuts a corner, and nobody gets past somebody else by changing places with them.
+  claim @level == old @level and @people.size == (old @people).size
+  claim every id in 0..@people.size { blocks_apart((old @people)[id].at, @people[id].at) <= 1 }
+  claim every a in 0..@people.size {
+    every b in 0..a {
+      @people[a].at != (old @people)[b].at or @people[b].at != (old @people)[a].at
+    }
+  }
+
+  // The player goes just where they're told to, whenever that's open ground with nobody on it.
+  claim if move is :wait { @people[you].at == (old @people)[you].at }
+  claim if move is :walk(heading) {
+    result == (not (old self).is_over() and (old self).has_room(you, heading))
+      and if result { some(@people[you].at) == (old @people)[you].at.next(heading) }
+  }
+
   if @is_over() { return false }
 
   // People react to the waves as they saw them, before anybody moved.
@@ -181,11 +202,34 @@ pub fn Square.play(edit self, move: Move) -> Bool {
   }
 
   if edit @chain is some(chain) { chain.advance(@level.ground, before) }
-  for id in 0..@people.size { @act(id) }
+  spec stepped = @people
+  for id in 0..@people.size {
+    invariant @people.size == stepped.size and @people[you].at == stepped[you].at
+    invariant every later in id..@people.size { @people[later].at == stepped[later].at }
+    invariant every each_id in 0..@people.size {
+      blocks_apart(before[each_id].at, @people[each_id].at) <= 1
+    }
+
+    invariant every a in 0..@people.size {
+      every b in 0..a { @people[b].at != before[a].at }
+    }
+
+    @act(id)
+  }
+
   @turn_heads()
   @achieved = @level.goals.filter(goal => @achieved.has(goal) or @meets(goal))
   @steps += 1
   true
+}
+
+// The number of steps between two cells, for somebody with nothing in the way.
+spec fn blocks_apart(a: Cell, b: Cell) -> Int { (a.x - b.x).abs() + (a.y - b.y).abs() }
+
+spec fn Square.has_room(self, id: Id, heading: Heading) -> Bool {
+  @people[id].at.next(heading) is some(to)
+    and @level.ground.tile(to) is :paving | :gate | :doormat
+    and every other in @people { other.at != to }
 }
 
 // A wave takes no time, so the first answers come with the next step.
@@ -197,6 +241,15 @@ fn Square.wave_to(edit self, id: Id) -> Bool {
 
 // What somebody does in one step, apart from answering a wave.
 fn Square.act(edit self, id: Id) {
+  require id < @people.size
+
+  claim @people.size == (old @people).size
+  claim every other in 0..@people.size {
+    if other != id or id == you { @people[other].at == (old @people)[other].at }
+  }
+
+  claim blocks_apart((old @people)[id].at, @people[id].at) <= 1
+
   is_answering = @is_waving(id)
   edit distracted_for = @people[id].distracted_for
   distracted_for = if is_answering { person.distraction_steps } else { max(distracted_for - 1, 0) }
@@ -230,6 +283,9 @@ fn Square.approach(edit self, id: Id, other: Id) {
 }
 
 fn Square.turn_heads(edit self) {
+  claim @people.size == (old @people).size
+  claim every id in 0..@people.size { @people[id].at == (old @people)[id].at }
+
   for wave in @in_air() {
     @people[wave.by].facing = @people[wave.by].at.direction_to(@people[wave.meant_for].at)
   }
@@ -266,7 +322,7 @@ pub fn Square.has_found_partner(self, id: Id) -> Bool {
 }
 
 // This is the only way that anybody moves. It returns false if the way is blocked.
-fn Square.step(edit self, id: Id, direction: Direction) -> Bool {
+fn Square.step(edit self, id: Id, direction: Heading) -> Bool {
   to = @people[id].at.next(direction) else return false
   if not @is_free(to) { return false }
   @people[id].at = to

@@ -96,6 +96,11 @@ test "a sitter gets up to wave back, or as soon as the player is out of the way"
   expect after(level, "rrA....d").has_every_goal()
 }
 
+test "the player can't step onto a bench, even an empty one" {
+  var square = Square(level_with("@ = . . . . . . . . . . >", []))
+  expect not square.play(:walk(:east))
+}
+
 test "the bench isn't empty while one sitter is left" {
   level = level_with("A B . . . . . . . . . . > @", [
     cast("A", :sitter, :south),
