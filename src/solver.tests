@@ -39,9 +39,7 @@ pub fn shortest_win(level: Level, may_wave: Bool = true) -> Text? {
       }
 
       if next.is_won() { return script + moves }
-      if not next.is_hopeless() and seen.add(situation(next)) {
-        queue.push_back((next, script + moves))
-      }
+      if seen.add(situation(next)) { queue.push_back((next, script + moves)) }
     }
   }
 

@@ -73,6 +73,9 @@ fn Square.is_safe(self, cell: Cell) -> Bool { @is_free(cell) and @bore_near(cell
 
 // Returns whether the chain has ended without doing what some goal needs.
 pub fn Square.is_hopeless(self) -> Bool {
+  // `play` claims that a hopeless square stays so. Together, these say that it's really lost.
+  claim if result { not @has_every_goal() }
+
   @chain is some(chain)
     and chain.is_over()
     and not @level.goals.all(goal => @achieved.has(goal) or @is_on_its_way(goal))
@@ -81,9 +84,10 @@ pub fn Square.is_hopeless(self) -> Bool {
 // Returns whether a goal needs no more waves, but only time.
 fn Square.is_on_its_way(self, goal: Goal) -> Bool {
   match goal {
-    :get_wave(_) | :stop_at_door(_) | :distract(_) | :reunite(_, _) => false
+    :get_wave(id) | :distract(id) => @has_waved(id)
+    :stop_at_door(_) => false
     :empty_bench => @ids().all(id => not @is_seated(id) or @has_waved(id))
-    :bring_together(a, b) => @have_noticed(a, b)
+    :reunite(a, b) | :bring_together(a, b) => @have_noticed(a, b)
   }
 }
 
@@ -191,6 +195,13 @@ pub fn Square.play(edit self, move: Move) -> Bool {
       and if result { some(@people[you].at) == (old @people)[you].at.next(heading) }
   }
 
+  // A goal stays met, and no move helps a player who has been told to give up.
+  claim every goal in @level.goals {
+    if (old @achieved).has(goal) { @achieved.has(goal) }
+  }
+
+  claim if (old self).is_hopeless() { @is_hopeless() }
+
   if @is_over() { return false }
 
   // People react to the waves as they saw them, before anybody moved.
@@ -212,6 +223,12 @@ pub fn Square.play(edit self, move: Move) -> Bool {
 
     invariant every a in 0..@people.size {
       every b in 0..a { @people[b].at != before[a].at }
+    }
+
+    invariant every sitter in 0..@people.size {
+      if not @has_waved(sitter) and @level.cast[sitter].role is :sitter {
+        @people[sitter].at == before[sitter].at
+      }
     }
 
     @act(id)
@@ -249,6 +266,10 @@ fn Square.act(edit self, id: Id) {
   }
 
   claim blocks_apart((old @people)[id].at, @people[id].at) <= 1
+
+  claim if @level.cast[id].role is :sitter and not @has_waved(id) {
+    @people[id].at == (old @people)[id].at
+  }
 
   is_answering = @is_waving(id)
   edit distracted_for = @people[id].distracted_for

@@ -45,3 +45,9 @@ test "the replay blames each mistake on the wave that caused it" {
   expect reveal_wave(square, Wave { by: 4, meant_for: you })
     == "D's wave was meant for you.\nA took it by mistake."
 }
+
+test "the player is told to give up only when waiting can't help" {
+  pair = level_with("B . @ . . . A . . . . . >", [cast("A", :shy, :west), cast("B", :shy, :east)])
+  expect narration(after(pair, "rrrAd.")).contains("you've had your one wave. Undo with u")
+  expect narration(after(pair, "A....")) == "The waving has died down. Give them time, and room."
+}
