@@ -78,7 +78,7 @@ const old_friends = Level(
 const two_shy_people = Level(
   title: "Two Shy People",
   story: "Hal and Ivy come here every day, and neither would ever wave first. If each could be got to answer the other, they might even cross the bridge.",
-  tip: "Ivy is studying her shoes, so catch her eye from along her own row. Each answer will turn her a little further.",
+  tip: "Ivy is studying her shoes, so catch her eye from along her own row. Her answers will gradually turn her toward Hal.",
   par: 17,
   map: """
     % . . . H . ~ . . . . . %

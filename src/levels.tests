@@ -1,5 +1,7 @@
-import ./helpers { after }
+import ./helpers { after, at }
 import ./paths
+import ./person { Person }
+import ./sight
 import ./solver
 import ./square { Square }
 
@@ -32,12 +34,60 @@ test "a bore is really in the way: nobody strolls past one to the gate" {
   expect is_safe == not puzzle.cast.any(character => character.role is :bore)
 }
 
-test "the openings that the tips describe can be played out to a win" {
-  (puzzle, script) = each(
-    (two_bores, "rrrrrrdEddrrrurrr"),
-    (market_day, "rrdrLrrdrrrrurrr"),
-    (passing_by, "ruWurrrrrrrrrrrd"),
-    (the_post, "rrrrrrrrr....Ulrrrr"),
+// A script that follows a square's tip to a win, and the waves that the tip promises, in order.
+// "EG" is a wave by E that's meant for G, and the player is Y.
+data Walkthrough { puzzle: Level, script: Text, promised: Text }
+
+fn walkthrough(puzzle: Level, script: Str, promised: Str) -> Walkthrough {
+  Walkthrough { puzzle, script, promised }
+}
+
+const walkthroughs: List<Walkthrough> = [
+  walkthrough(good_morning, "uArrrrrrrrdrrrr", "YA AY BY"),
+  walkthrough(behind_you, "urrrrrrC.rrrrrr", "YC CY DC"),
+  walkthrough(behind_you, "urrrrrrD.rrrrrr", "YD DY CD"),
+  walkthrough(old_friends, "rrrrurrE.rrrrrrd", "GE EG FE EF"),
+  walkthrough(two_shy_people, "ddIurruurrrrrrrrrr", "YI IY IJ IK IH"),
+  walkthrough(the_bench, "rrrL.rrrrrrrrru", "YL LY OL MO OM NO"),
+  walkthrough(the_bore, "rrrrrrSrrdrrrr", "YS SY RS SR QS"),
+  walkthrough(the_post, "rrrrrrrrr....Ulrrrr", "YU UY VU TV"),
+  walkthrough(passing_by, "ruWurrrrrrrrrrrd", "YW WY WZ XW"),
+  walkthrough(two_bores, "rrrrrrdEddrrrurrr", "YE EY BE DE CE"),
+  walkthrough(market_day, "rrdrLrrdrrrrurrr", "YL JY QY"),
+]
+
+expect all.all(puzzle => walkthroughs.any(known => known.puzzle == puzzle))
+
+test "every tip can be played out to a win, with the waves that it promises" {
+  Walkthrough { puzzle, script, promised } = walkthroughs[each(0..walkthroughs.size)]
+  end = after(puzzle, script)
+  expect end.is_won()
+
+  waves = (end.chain?.waves else []).map(
+    wave => "{puzzle.cast[wave.by].initial()}{puzzle.cast[wave.meant_for].initial()}"
   )
-  expect after(puzzle, script).is_won()
+  expect waves.filter(wave => promised.contains(wave)).join(" ") == promised
+}
+
+// Returns somebody as they are when the player waves, in the walkthrough of this square.
+fn at_the_wave(puzzle: Level, name: Str) -> Person {
+  known = walkthroughs.first_where(other => other.puzzle == puzzle) else panic("no walkthrough")
+  wave_at = known.script.bytes.find_where(letter => letter is 'A'..='Z') else panic("no wave")
+  id = puzzle.cast.find_where(character => character.name == name) else panic("no such name")
+  after(puzzle, known.script[..wave_at]).people[id]
+}
+
+test "the walkthroughs wave from where the tips say, and when" {
+  expect at_the_wave(two_shy_people, "You").at.y == at_the_wave(two_shy_people, "Ivy").at.y
+
+  tom = at_the_wave(the_post, "Tom")
+  expect the_post.ground.tile(at(tom.at.x + 2 * tom.facing.dx, tom.at.y)) is :doormat
+  expect at_the_wave(the_post, "Una").at.next(:south_east) == at_the_wave(the_post, "You").at
+
+  zoe = at_the_wave(passing_by, "Zoe")
+  expect zoe.at.y == 0 and zoe.facing is :south
+
+  player = at_the_wave(market_day, "You").at
+  expect market_day.ground.tile(at(player.x, player.y - 1)) is :wall
+  expect not sight.can_see(market_day.ground, at_the_wave(market_day, "Leo"), player)
 }
