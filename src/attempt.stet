@@ -4,6 +4,17 @@ import ./square { Move, Square }
 
 // `past` has the square as it was before each move.
 pub type Attempt { pub readonly past: List<Frozen<Square>> = [], pub readonly now: Square }
+  // It starts before the wave, and each moment adds just the waves that are in its air. So no wave
+  // is in the air twice, and none comes and goes between two moments.
+  claim @moment(0).chain is none
+  claim every i in 0..@past.size {
+    @moment(i + 1).waves() == @moment(i).waves() + @moment(i + 1).in_air()
+  }
+
+// The square after this many moves.
+pub spec fn Attempt.moment(self, moves: Int) -> Square {
+  if 0 <= moves < @past.size { @past[moves] } else { @now }
+}
 
 pub fn Attempt.new(level: Level) -> Attempt { Attempt { now: Square(level) } }
 
@@ -18,6 +29,6 @@ pub fn Attempt.undo(edit self) {
 }
 
 pub fn Attempt.restart(edit self) {
-  @past.truncate(1)
-  @undo()
+  if @past.first() is some(start) { @now = start }
+  @past.clear()
 }

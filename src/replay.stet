@@ -14,10 +14,32 @@ pub type Replay {
 
 // Returns none if the player hasn't waved.
 pub fn Replay.of(attempt: Attempt) -> Replay? {
+  claim (result is none) == (attempt.now.chain is none)
+
+  // It has every wave once, in order, each in a moment of the attempt when it was in the air.
+  claim if result is some(replay) {
+    replay.scenes.map(scene => scene.wave) == attempt.now.waves()
+  }
+
+  claim if result is some(replay) {
+    every scene in replay.scenes {
+      scene.square.in_air().has(scene.wave)
+        and any moves in 0..=attempt.past.size { scene.square == attempt.moment(moves) }
+    }
+  }
+
   var scenes = List<Scene>()
-  for square in attempt.past + [Frozen.of(attempt.now)] {
-    // No wave stays in the air for two moments, so none is shown twice.
-    for wave in square.in_air() { scenes.push(Scene { square, wave }) }
+  for moves, square in attempt.past + [Frozen.of(attempt.now)] {
+    invariant scenes.map(scene => scene.wave)
+      == if moves == 0 { [] } else { attempt.moment(moves - 1).waves() }
+
+    prove square == attempt.moment(moves)
+    spec earlier = scenes.map(scene => scene.wave)
+    added = square.in_air().map(wave => Scene { square, wave })
+    prove added.map(scene => scene.wave) == square.in_air()
+    prove square.waves() == earlier + square.in_air()
+    scenes.append(added)
+    prove scenes.map(scene => scene.wave) == earlier + square.in_air()
   }
 
   if scenes.is_empty() { none } else { Replay { scenes } }
