@@ -164,3 +164,38 @@ test "the postman has to stop on the mat, and not just pass over it" {
   expect after(postal_round(), ".A.").has_every_goal()
   expect not after(postal_round(), "A...........").has_every_goal()
 }
+
+test "a walker faces the way that they're going again after a wave" {
+  expect after(postal_round(), ".A.").people[1].facing is :south
+  expect after(postal_round(), ".A.....").people[1].facing is :east
+}
+
+test "one answer isn't enough for old friends, whichever of them gives it" {
+  (a, b) = (cast("A", :old_friend, :west), cast("B", :old_friend, :east))
+  level = level_with("B . @ . . . A . . . . . >", each([a, b], [b, a]))
+  expect not after(level, "A..").has_every_goal() and after(level, "A...").has_every_goal()
+}
+
+test "a shy person finishes their wave before they set off" {
+  start = pair_of(:shy).start
+  noticing = after(pair_of(:shy), "A...")
+  expect noticing.in_air() == [Wave { by: 1, meant_for: 2 }]
+  expect noticing.people[1].at == start[1].at and noticing.people[2].at != start[2].at
+  expect after(pair_of(:shy), "A....").people[1].at != start[1].at
+}
+
+test "a wave that nobody answers leaves any kind of goal hopeless" {
+  role = each(Role.acquaintance, Role.bore, Role.postman, Role.sitter)
+  level = level_with("@ . . . . A . . _ . . . >", [cast("A", role, :east)])
+  expect not after(level, "A").is_hopeless() and after(level, "A.").is_hopeless()
+}
+
+test "there's no way out past a wall, a person or a bore" {
+  (bystander, bore) = (cast("A", :bystander, :east), cast("A", :bore, :west))
+  hedge = "* * * * * * * * * * * * *"
+  expect Square(level_with("@ . . . . > . . . . . . A {hedge}", [bore])).has_way_out()
+  expect after(level_with("@ > . . . . . . . . . . A {hedge}", [bore]), "r").has_way_out()
+  expect not Square(level_with("@ . . # . > . . . . . . A {hedge}", [bystander])).has_way_out()
+  expect not Square(level_with("@ . . A . > . . . . . . . {hedge}", [bystander])).has_way_out()
+  expect not Square(level_with("@ . . . . > . . A . . . . {hedge}", [bore])).has_way_out()
+}
