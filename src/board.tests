@@ -44,3 +44,26 @@ test "the view that's shaded is the chosen person's, and stops at a tree" {
   expect in_view.filter(cell => cell.y == 0) == [at(2, 0)]
   expect in_view.filter(cell => cell.y == 7) == [at(0, 7), at(1, 7), at(2, 7), at(3, 7)]
 }
+
+test "the dotted line runs from the waver to the one that they meant" {
+  level =
+    level_with("@ . . . . . . . . . . . > {". ".repeat(29)} A", [cast("A", :bystander, :west)])
+  dotted = cells_with('•', after(level, "A"), :meaning_of(Wave { by: you, meant_for: 1 }))
+  expect dotted.has(at(1, 1)) and dotted.has(at(2, 2))
+  expect dotted.all(cell => (cell.x - cell.y).abs() <= 1 and cell.x <= 3 and cell.y <= 3)
+}
+
+test "a bore's digit counts the steps until he looks back" {
+  level = level_with("@ . . . . . B . . . . . >", [cast("B", :bore, :south)])
+  (digit, script) = each(('4', "B."), ('3', "B.."), ('2', "B..."), ('1', "B...."))
+  expect cells_with(digit, after(level, script), :waves) == [at(6, 0)]
+}
+
+test "two people have hearts once they've noticed each other" {
+  level = level_with("B . @ . . . A . . . . . >", [
+    cast("A", :old_friend, :west),
+    cast("B", :old_friend, :east),
+  ])
+  expect cells_with('♥', after(level, "A.."), :waves).is_empty()
+  expect cells_with('♥', after(level, "A..."), :waves) == [at(0, 0), at(6, 0)]
+}

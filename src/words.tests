@@ -51,3 +51,33 @@ test "the player is told to give up only when waiting can't help" {
   expect narration(after(pair, "rrrAd.")).contains("you've had your one wave. Undo with u")
   expect narration(after(pair, "A....")) == "The waving has died down. Give them time, and room."
 }
+
+test "somebody who answers another wave didn't take the one that was meant for them" {
+  three = level_with("C . B . @ . A . . . . . >", [
+    cast("A", :bystander, :west),
+    cast("B", :bystander, :east),
+    cast("C", :bystander, :east),
+  ])
+  expect reveal_wave(after(three, "A.."), Wave { by: 3, meant_for: 1 })
+    == "C's wave was meant for A, who chose B's wave over it.\nNobody took it by mistake."
+}
+
+test "the narration says who is waving to whom, and who will answer" {
+  friends = level_with("B . @ . . . A . . . . . >", [
+    cast("A", :old_friend, :west),
+    cast("B", :old_friend, :east),
+  ])
+  expect narration(after(friends, "A.")) == "A waves back at you. B wonders: was that for me?"
+  expect narration(after(friends, "A..")) == "B waves back at A. A wonders: was that for me?"
+  expect narration(after(friends, "A...")) == "A beams at B! Nobody is going to answer."
+}
+
+test "the preview says so if nobody would wave back" {
+  turned_away = level_with("@ . . A . . . . . . . . >", [cast("A", :bystander, :east)])
+  expect aim(after(turned_away, "A"), 1) == "Wave to A? Nobody would wave back."
+}
+
+test "a player who is collared is told by whom" {
+  watched = level_with("@ . . . B . . . . . . . >", [cast("B", :bore, :west)])
+  expect narration(after(watched, "r")).starts_with("B has you by the sleeve.")
+}
