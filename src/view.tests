@@ -311,3 +311,69 @@ test "the board's marks are true in any square, while walking, looking, aiming a
     }
   }
 }
+
+test "nothing but a step or a wait moves a chain on" (choices: List<u8>) {
+  var app = App.new(), session = ui.Session.new((80, 24))
+  _ = press(edit session, edit app, "\rww  ")
+  waved = copy app.attempt
+  for choice in choices.first_items(30) {
+    // A replay has its own uses for Space and the arrows.
+    keys = if app.mode is :replaying(_) { " adetv\t\r\x1b" } else { "etv\t\r\x1b" }
+    _ = press(edit session, edit app, "{Char(keys[choice % keys.size])}")
+    session.advance(3s)
+    _ = render(edit session, edit app)
+    expect app.attempt == waved
+  }
+}
+
+test "Esc stops looking, and Backspace undoes" {
+  expect screen_after("ww  e{escape}") == screen_after("ww  ")
+  expect screen_after("ww  d\x7f") == screen_after("ww  ")
+}
+
+test "e says whose eyes it looks through" {
+  expect screen_after("e").contains("Ada can see") and screen_after("ee").contains("Bruno can see")
+}
+
+test "the gate isn't ticked off until the square is won" {
+  expect screen_after("d".repeat(12)).contains("· Leave by the gate")
+  expect screen_after(win_in_par).contains("✓ Leave by the gate")
+}
+
+test "a square that's been won starts afresh from the menu" {
+  var app = App.new(), session = ui.Session.new((80, 24))
+  _ = press(edit session, edit app, "\r{win_in_par}{escape}")
+  expect press(edit session, edit app, "\r") == screen_after("")
+}
+
+test "a replay that's paused or stepped by hand stays put, and goes on from there" {
+  var app = App.new(), session = ui.Session.new((80, 24))
+  _ = press(edit session, edit app, "\rww  ddv")
+  session.advance(2500ms)
+  expect render(edit session, edit app).contains("Wave 2 of 3")
+  _ = press(edit session, edit app, each(" ", "\x1b[C\x1b[D", "\x1b[D\x1b[C"))
+  session.advance(10s)
+  expect render(edit session, edit app).contains("Wave 2 of 3")
+
+  expect press(edit session, edit app, " ").contains("Wave 2 of 3")
+  session.advance(2500ms)
+  expect render(edit session, edit app).contains("Wave 3 of 3")
+}
+
+test "the replay's list picks out the wave that's shown, on any page" {
+  var app = App.new(), session = ui.Session.new((80, 24))
+
+  // Market Day's tip leads to more waves than fit on a page.
+  _ = press(edit session, edit app, "\x1b[A\rddsd ")
+  while app.mode is not :aiming(6) { _ = press(edit session, edit app, "\t") }
+  _ = press(edit session, edit app, " ddsddddwdddv")
+  square = copy app.attempt.now
+  waves = square.chain?.waves else []
+  expect waves.size > board.rows
+  for wave in waves {
+    frame = session.render((edit provider) => with ui.View = edit provider { show(edit app) })
+    (by, meant_for) = (square.level.cast[wave.by].name, square.level.cast[wave.meant_for].name)
+    expect ui.highlighted_text(frame).lines()[0].trim() == "{by} → {meant_for}"
+    session.send_keys("d")
+  }
+}
