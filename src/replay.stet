@@ -33,13 +33,7 @@ pub fn Replay.of(attempt: Attempt) -> Replay? {
     invariant scenes.map(scene => scene.wave)
       == if moves == 0 { [] } else { attempt.moment(moves - 1).waves() }
 
-    prove square == attempt.moment(moves)
-    spec earlier = scenes.map(scene => scene.wave)
-    added = square.in_air().map(wave => Scene { square, wave })
-    prove added.map(scene => scene.wave) == square.in_air()
-    prove square.waves() == earlier + square.in_air()
-    scenes.append(added)
-    prove scenes.map(scene => scene.wave) == earlier + square.in_air()
+    scenes.append(square.in_air().map(wave => Scene { square, wave }))
   }
 
   if scenes.is_empty() { none } else { Replay { scenes } }

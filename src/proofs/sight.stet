@@ -12,6 +12,8 @@ proof fn cone_by_slope(aim_x: Int, aim_y: Int, x: Int, y: Int) {
     == (aim_x * x + aim_y * y > 0 and 3 * (aim_x * y - aim_y * x).abs() <= aim_x * x + aim_y * y)
 
   (dot, cross) = (aim_x * x + aim_y * y, aim_x * y - aim_y * x)
+
+  // This is cos² + sin² = 1, which turns a limit on the cosine into one on the slope.
   prove dot * dot + cross * cross == (aim_x * aim_x + aim_y * aim_y) * (x * x + y * y)
   if dot > 0 { squares_keep_order(3 * cross.abs(), dot) }
 }
@@ -35,8 +37,6 @@ proof fn point_is_between(length: Int, center: Int, part: Int, whole: Int) {
   require 0 <= part <= whole, is_within_half(length, center, part, whole)
 
   claim min(0, length) <= center <= max(0, length)
-
-  prove whole * min(0, length) <= part * length <= whole * max(0, length)
 }
 
 proof fn scaled_error(length: Int, error: Int, whole: Int) {
@@ -51,11 +51,17 @@ proof fn cell_with_a_point_is_near(dx: Int, dy: Int, x: Int, y: Int, part: Int, 
 
   claim is_near_line(dx, dy, x, y)
 
-  point_is_between(dx, x, part, whole)
-  point_is_between(dy, y, part, whole)
   (error_x, error_y) = (part * dx - whole * x, part * dy - whole * y)
+
+  // Across the square, the center is between the line's ends and the point is close to it.
+  point_is_between(dx, x, part, whole)
   scaled_error(dy, error_x, whole)
+
+  // The same goes down the square.
+  point_is_between(dy, y, part, whole)
   scaled_error(dx, error_y, whole)
+
+  // The center's distance from the line is made up of the point's two errors, so it's small too.
   cross = dx * y - dy * x
   prove whole * cross == dy * error_x - dx * error_y
   prove 2 * (whole * cross).abs() < whole * (dx.abs() + dy.abs())
@@ -66,13 +72,7 @@ proof fn passes_through_near_cells(cell: Cell, from: Cell, to: Cell) {
     == is_near_line(to.x - from.x, to.y - from.y, cell.x - from.x, cell.y - from.y)
 
   (dx, dy, x, y) = (to.x - from.x, to.y - from.y, cell.x - from.x, cell.y - from.y)
-  if is_near_line(dx, dy, x, y) {
-    near_cell_has_a_point(dx, dy, x, y)
-    prove is_inside(cell, from, to, Fraction {
-      part: x.abs() + y.abs(),
-      whole: dx.abs() + dy.abs(),
-    })
-  }
+  if is_near_line(dx, dy, x, y) { near_cell_has_a_point(dx, dy, x, y) }
 
   prove every way: Fraction {
     if from != to and is_inside(cell, from, to, way) { is_near_line(dx, dy, x, y) }
