@@ -20,6 +20,11 @@ pub fn Attempt.new(level: Level) -> Attempt { Attempt { now: Square(level) } }
 
 // A move that isn't possible leaves nothing to undo.
 pub fn Attempt.play(edit self, move: Move) {
+  // The history is what really happened.
+  claim identical(self, old self)
+    or (@past.size == (old @past).size + 1
+      and every moves in 0..@past.size { @moment(moves) == (old self).moment(moves) })
+
   before = Frozen.of(@now)
   if @now.play(move) { @past.push(before) }
 }

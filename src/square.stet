@@ -74,7 +74,7 @@ fn Square.is_safe(self, cell: Cell) -> Bool { @is_free(cell) and @bore_near(cell
 // Returns whether the chain has ended without doing what some goal needs.
 pub fn Square.is_hopeless(self) -> Bool {
   // `play` claims that a hopeless square stays so. Together, these say that it's really lost.
-  claim if result { not @has_every_goal() }
+  claim if result { not @has_every_goal() and not @is_won() }
 
   @chain is some(chain)
     and chain.is_over()
