@@ -22,7 +22,12 @@
 - A glance that only grazes the corner of a tree or a wall gets past it.
 - Two people have noticed each other once each has answered a wave of the other's. Shy people then
   walk toward each other by the shortest free way, and are together when they're side by side.
+  Touching at a corner doesn't count.
+- Nobody walks diagonally. The player moves first and then the others in the order of the cast, so
+  somebody may step into a place that has only just been left.
 - A goal stays met once it's been met.
+- The player is told to give up only if the chain has ended without doing what a goal needs, and then
+  the square really is lost. A blocked way to the gate only gets a warning, since it may clear.
 - A sitter who answers gets up, and stays in front of the bench. If somebody is standing there, they
   get up as soon as there's room. Nobody sits down.
 - A bore collars the player within 45 degrees of straight ahead and a little over three cells away,

@@ -35,21 +35,49 @@ Every square is open from the start, and has a par, which is the fewest steps th
 in. Nothing is saved, so your results last until you quit.
 
 ## What's proved
-- Nobody answers the same person twice, and a chain among n people ends within n × n steps.
-- Given who can see what and where a wave reaches, a person answers a wave only if they can see it
-  and it's aimed their way. If there's any that they could answer, they answer the nearest. The
-  geometry of sight, aim and distance is mostly only tested, and so is that the game gives the chain
-  the places that people had before the step.
-- You can wave only once. Each step or wait moves the chain on by one round of answers until it's
-  over, and a move that's refused changes nothing.
-- No two people are ever in one place, and nobody is ever in the water, a flower bed, a tree or a
-  wall. Where they start is checked when the game is built.
+These hold in any square, for any moves. They don't rule out a panic.
+- **Sight and aim.** In each of the eight facings, a person sees just the other cells that aren't
+  behind them and that no tree or wall hides. A cell is hidden if the straight line to it goes through
+  the inside of one, so a line of sight is the same from both ends. A wave is aimed at just the cells
+  within a slope of 1 in 3 of its direction.
+- **Who answers.** After a step or a wait, the waves in the air are just the answers that people chose
+  from where everybody stood before it. Nobody answers a wave that they can't see, or that isn't aimed
+  their way. Whoever could answer one answers the nearest, and in a tie the first in the cast. How
+  they then turn is only tested.
+- **Chains end.** Nobody answers the same person twice, and a chain among n people ends within n × n
+  steps.
+- **One wave.** You can wave only once. Each step or wait moves the chain on by one round of answers
+  until it's over, and a move that's refused changes nothing. Which keys make a move, and whom you
+  may wave to, are only tested.
+- **Walking.** In a step, each person moves by at most one cell, never diagonally, and no two change
+  places or end up in one place. Nobody is ever in the water, a flower bed, a tree or a wall, and
+  nobody is on a bench but a sitter in the seat that they started in. Until the game is over, you go
+  where you ask to if that's open ground with nobody on it. Where the others go is only tested.
+- **The replay** has every wave of the attempt once, in order, with whom it was meant for and the
+  square as it stood while that wave was in the air. The words and the picture that are made from
+  those are only tested.
+- **Giving up.** A goal stays met, and once the game finds a square hopeless, no moves can win it.
+  That it does find one hopeless, and tells you to give up just then, is only tested. It doesn't
+  notice every lost position.
+- **Bores** never collar you behind their backs, or through a tree or a wall. How far they reach is
+  only tested.
+
+## What's checked when the game is built
+People start in different places, with sitters on benches and everybody else on the paving. Walkers
+and sitters start out facing north, east, south or west.
 
 ## What's only tested
-- Chains in random crowds agree with a plain model that uses angles.
 - A search shows that every square can be won, that none can be without waving, and that each par is
-  the fewest steps. The whole game is then played through its keys.
-- The goals, the bores, the walkers, undo, the replay and the screen, by examples and by random play.
+  the fewest steps. It plays by the game's own moves, but doesn't take its word that a square is
+  hopeless. The whole game is then played through its keys.
+- Each square's tip is played out to a win, with the waves that it promises. Matching the script to
+  the tip's words is done by hand.
+- Chains in random crowds agree with a plain model that uses angles, and a shy person's way across
+  agrees with a plain model of shortest paths.
+- Under random keys, the board's people, arms, `?`, `:`, `+`, `!` and brackets agree with the rules,
+  in play, while aiming or looking, and in the replay.
+- The goals, the bores, the walkers, undo, the narration, the replay's words and keys, and the rest of
+  the screen, by examples and by random play.
 
 ## The code
 | In src/ | What it has |
@@ -60,5 +88,7 @@ in. Nothing is saved, so your results last until you quit.
 | square, attempt, replay | One step of the game, its history, and going back over it |
 | app, keys | The state of the interface, and what each key does |
 | view, menu, board, words | The screen |
+| proofs/ | The lemmas behind the claims about sight |
 
-To add a square, add it to src/levels.stet. The tests fail with its real par if you guess wrong.
+To add a square, add it to src/levels.stet, and a walkthrough of its tip to src/levels.tests. The tests
+fail with its real par if you guess wrong.
