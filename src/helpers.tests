@@ -2,6 +2,7 @@
 import ./grid { Cell, Column, Direction, Row }
 import ./ground { Ground, Tile }
 import ./level { Character, Level, Role }
+import ./levels
 import ./square { Move, Square }
 
 pub fn at(x: Column, y: Row) -> Cell { Cell { x, y } }
@@ -21,6 +22,11 @@ pub fn cast(name: Str, role: Role, facing: Direction) -> Character {
 pub fn level_with(top_rows: Str, others: [Character]) -> Level {
   paving = " .".repeat(grid.cells.size - top_rows.words().count())
   Level(title: "Test", story: "", tip: "", par: 0, map: "{top_rows}{paving}", others: others)
+}
+
+// One of the game's own squares.
+pub fn level_named(title: Str) -> Level {
+  levels.all.first_where(puzzle => puzzle.title == title) else panic("no such square")
 }
 
 // A script has a letter for each move: u, d, l or r to walk, a dot to wait, or somebody's initial

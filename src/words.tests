@@ -81,3 +81,23 @@ test "a player who is collared is told by whom" {
   watched = level_with("@ . . . B . . . . . . . >", [cast("B", :bore, :west)])
   expect narration(after(watched, "r")).starts_with("B has you by the sleeve.")
 }
+
+test "a player who can't get past the bore in time is told to give up" {
+  // Quill looks back in two steps, and the gate is ten away.
+  square = after(helpers.level_named("The Bore"), "ddrdrQruuudu")
+  expect narration(square).ends_with("Undo with u, or restart with r.")
+}
+
+test "a player who is cut off from the gate for good is told to give up" {
+  // Hal and Ivy are going to meet on the bridge, and Quill has looked back.
+  (title, script) = each(("Two Shy People", "ddIuuuuudud"), ("Market Day", "ddrrQuuuuududud"))
+  square = after(helpers.level_named(title), script)
+  expect narration(square).ends_with("Undo with u, or restart with r.")
+}
+
+test "a player who has no step to spare isn't told to wait" {
+  (market_day, script) = (helpers.level_named("Market Day"), "drrrLrdrrrur.")
+  expect after(market_day, "{script}rrrr").is_won()
+  expect after(market_day, "{script}.rr").captor() is not none
+  expect narration(after(market_day, script)).lower_ascii().ends_with("head for the gate.")
+}
