@@ -1,4 +1,6 @@
 import ./helpers { after, cast, level_with, two_answers }
+import ./levels
+import ./solver
 
 test "the replay says why a wave went unanswered" {
   turned_away = level_with("@ . . A . . . . . . . . >", [cast("A", :bystander, :east)])
@@ -100,4 +102,18 @@ test "a player who has no step to spare isn't told to wait" {
   expect after(market_day, "{script}rrrr").is_won()
   expect after(market_day, "{script}.rr").captor() is not none
   expect narration(after(market_day, script)).lower_ascii().ends_with("head for the gate.")
+}
+
+test "wherever a chain has ended in any square, the advice is sound" {
+  set_time_limit(120s)
+  for position in solver.positions(levels.all[each(0..levels.all.size)]) {
+    square = position.square
+    if square.is_over() or square.chain?.is_over() != true { continue }
+    told = narration(square)
+    is_sound = told.ends_with("Undo with u, or restart with r.") == not position.can_be_won
+      and (not told.contains("time") or position.can_be_won_after_waiting)
+    if not is_sound {
+      panic("{square.level.title}, after {position.script}: {told}")
+    }
+  }
 }
