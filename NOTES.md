@@ -26,8 +26,8 @@
 - Nobody walks diagonally. The player moves first and then the others in the order of the cast, so
   somebody may step into a place that has only just been left.
 - A goal stays met once it's been met.
-- The player is told to give up only if the chain has ended without doing what a goal needs, and then
-  the square really is lost. A blocked way to the gate only gets a warning, since it may clear.
+- Once the chain has ended, the player is told to give up just when no moves can win the square.
+  They're only told to wait at the gate, since a wait anywhere else may lose.
 - A sitter who answers gets up, and stays in front of the bench. If somebody is standing there, they
   get up as soon as there's room. Nobody sits down.
 - A bore collars the player within 45 degrees of straight ahead and a little over three cells away,

@@ -56,9 +56,9 @@ These hold in any square, for any moves. They don't rule out a panic.
 - **The replay** has every wave of the attempt once, in order, with whom it was meant for and the
   square as it stood while that wave was in the air. The words and the picture that are made from
   those are only tested.
-- **Giving up.** A goal stays met, and once the game finds a square hopeless, no moves can win it.
-  That it does find one hopeless, and tells you to give up just then, is only tested. It doesn't
-  notice every lost position.
+- **Giving up.** A goal stays met. Once the game finds that the chain has ended without doing what a
+  goal needs, no moves can win the square. Finding that, and the other ways to be stuck, such as a
+  blocked gate, are only tested.
 - **Bores** never collar you behind their backs, or through a tree or a wall. How far they reach is
   only tested.
 
@@ -70,6 +70,8 @@ and sitters start out facing north, east, south or west.
 - A search shows that every square can be won, that none can be without waving, and that each par is
   the fewest steps. It plays by the game's own moves, but doesn't take its word that a square is
   hopeless. The whole game is then played through its keys.
+- In every position of the ten squares where the chain has ended, you're told to give up just if no
+  moves can win, and never told to wait if that would lose.
 - Each square's tip is played out to a win, with the waves that it promises. Matching the script to
   the tip's words is done by hand.
 - Chains in random crowds agree with a plain model that uses angles, and a shy person's way across
@@ -86,6 +88,7 @@ and sitters start out facing north, east, south or west.
 | chain | Who answers which wave |
 | level, levels | Roles and goals, and the ten squares |
 | square, attempt, replay | One step of the game, its history, and going back over it |
+| outlook | Whether a square can still be won once its chain has ended |
 | app, keys | The state of the interface, and what each key does |
 | view, menu, board, words | The screen |
 | proofs/ | The lemmas behind the claims about sight |

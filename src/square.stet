@@ -58,19 +58,6 @@ pub fn Square.captor(self) -> Id? { @bore_near(@people[you].at) }
 
 pub fn Square.is_over(self) -> Bool { @is_won() or @captor() is not none }
 
-// Returns whether the player could walk to the gate if everybody else kept still.
-pub fn Square.has_way_out(self) -> Bool {
-  gate = grid.cells.first_where(cell => @level.ground.tile(cell) is :gate)
-    else panic("every square has a gate")
-  from = @people[you].at
-  if from == gate { return true }
-  @is_safe(gate)
-    and (from.distance_squared(gate) == 1
-      or paths.first_step(from, gate, cell => @is_safe(cell)) is not none)
-}
-
-fn Square.is_safe(self, cell: Cell) -> Bool { @is_free(cell) and @bore_near(cell) is none }
-
 // Returns whether the chain has ended without doing what some goal needs.
 pub fn Square.is_hopeless(self) -> Bool {
   // `play` claims that a hopeless square stays so. Together, these say that it's really lost.
@@ -195,7 +182,7 @@ pub fn Square.play(edit self, move: Move) -> Bool {
       and if result { some(@people[you].at) == (old @people)[you].at.next(heading) }
   }
 
-  // A goal stays met, and no move helps a player who has been told to give up.
+  // A goal stays met, and no move helps in a hopeless square.
   claim every goal in @level.goals {
     if (old @achieved).has(goal) { @achieved.has(goal) }
   }

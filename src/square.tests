@@ -189,13 +189,3 @@ test "a wave that nobody answers leaves any kind of goal hopeless" {
   level = level_with("@ . . . . A . . _ . . . >", [cast("A", role, :east)])
   expect not after(level, "A").is_hopeless() and after(level, "A.").is_hopeless()
 }
-
-test "there's no way out past a wall, a person or a bore" {
-  (bystander, bore) = (cast("A", :bystander, :east), cast("A", :bore, :west))
-  hedge = "* * * * * * * * * * * * *"
-  expect Square(level_with("@ . . . . > . . . . . . A {hedge}", [bore])).has_way_out()
-  expect after(level_with("@ > . . . . . . . . . . A {hedge}", [bore]), "r").has_way_out()
-  expect not Square(level_with("@ . . # . > . . . . . . A {hedge}", [bystander])).has_way_out()
-  expect not Square(level_with("@ . . A . > . . . . . . . {hedge}", [bystander])).has_way_out()
-  expect not Square(level_with("@ . . . . > . . A . . . . {hedge}", [bore])).has_way_out()
-}

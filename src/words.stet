@@ -1,6 +1,7 @@
 // Puts what's happening in a square into words.
 import ./chain { Wave }
 import ./level { Goal }
+import ./outlook
 import ./person { Id, you }
 import ./sight
 import ./square { Square }
@@ -90,10 +91,14 @@ pub fn narration(square: Square) -> Text {
   "{chain.in_air().map(wave => action(square, wave)).join(" ")} {doubts(square)}"
 }
 
+// A wait may let a bore look back or two people block the way, so it's only advised at the gate.
 fn advice(square: Square) -> Text {
-  if not square.has_every_goal() { return "Give them time, and room." }
-  if square.has_way_out() { return "Head for the gate." }
-  "The way to the gate is blocked. If it stays that way, undo with u, or restart with r."
+  if not outlook.can_be_won(square) {
+    return "You can't get across any more. Undo with u, or restart with r."
+  }
+
+  if square.has_every_goal() { return "Head for the gate." }
+  if square.is_at_gate() { "Give them time." } else { "Give them room, and head for the gate." }
 }
 
 const anecdotes = [

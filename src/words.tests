@@ -21,7 +21,7 @@ test "once the waving is over, the player is only sent to the gate if there's a 
   expect narration(after(open, each("B..", "B..rrrr"))).ends_with("Head for the gate.")
 
   watched = level_with("@ . . . . . . . . . > . B", [cast("B", :bore, :west)])
-  expect narration(after(watched, "B..")).contains("The way to the gate is blocked.")
+  expect narration(after(watched, "B..")).contains("You can't get across any more.")
 }
 
 test "the replay names everybody who took a wave by mistake, and nobody else" {
@@ -51,7 +51,10 @@ test "the replay blames each mistake on the wave that caused it" {
 test "the player is told to give up only when waiting can't help" {
   pair = level_with("B . @ . . . A . . . . . >", [cast("A", :shy, :west), cast("B", :shy, :east)])
   expect narration(after(pair, "rrrAd.")).contains("you've had your one wave. Undo with u")
-  expect narration(after(pair, "A....")) == "The waving has died down. Give them time, and room."
+  expect narration(after(pair, "A...."))
+    == "The waving has died down. Give them room, and head for the gate."
+  expect narration(after(helpers.level_named("Two Shy People"), "ddrrIuuurrrrrrrrrr"))
+    == "The waving has died down. Give them time."
 }
 
 test "somebody who answers another wave didn't take the one that was meant for them" {
@@ -109,11 +112,11 @@ test "wherever a chain has ended in any square, the advice is sound" {
   for position in solver.positions(levels.all[each(0..levels.all.size)]) {
     square = position.square
     if square.is_over() or square.chain?.is_over() != true { continue }
-    told = narration(square)
-    is_sound = told.ends_with("Undo with u, or restart with r.") == not position.can_be_won
-      and (not told.contains("time") or position.can_be_won_after_waiting)
-    if not is_sound {
-      panic("{square.level.title}, after {position.script}: {told}")
+    (place, told) = ("{square.level.title}: {position.script}", narration(square))
+    expect (place, told.ends_with("Undo with u, or restart with r."))
+      == (place, not position.can_be_won)
+    if told.contains("time") {
+      expect (place, position.can_be_won_after_waiting) == (place, true)
     }
   }
 }
