@@ -59,8 +59,8 @@ These hold in any square, for any moves. They don't rule out a panic.
 - **Giving up.** A goal stays met. Once the game finds that the chain has ended without doing what a
   goal needs, no moves can win the square. Finding that, and the other ways to be stuck, such as a
   blocked gate, are only tested.
-- **Bores** never collar you behind their backs, or through a tree or a wall. How far they reach is
-  only tested.
+- **Bores** collar you just when you're within 45 degrees of straight ahead and a little over three
+  cells away, with no tree or wall between. Which way they face is only tested.
 
 ## What's checked when the game is built
 People start in different places, with sitters on benches and everybody else on the paving. Walkers

@@ -64,6 +64,10 @@ const earshot_squared = 10
 pub fn is_in_earshot(ground: Ground, bore: Person, cell: Cell) -> Bool {
   // Nobody is collared behind the bore's back, or through a wall.
   claim if result { can_see(ground, bore, cell) }
+  claim result
+    == (can_see(ground, bore, cell)
+      and bore.at.distance_squared(cell) <= 10
+      and is_straight_ahead(bore, cell))
 
   (dx, dy) = (cell.x - bore.at.x, cell.y - bore.at.y)
   ahead = dx * bore.facing.dx + dy * bore.facing.dy
@@ -71,6 +75,21 @@ pub fn is_in_earshot(ground: Ground, bore: Person, cell: Cell) -> Bool {
   0 < bore.at.distance_squared(cell) <= earshot_squared
     and sideways <= ahead
     and is_clear(ground, bore.at, cell)
+}
+
+// Whether the cell is in the quarter of the compass that the viewer faces, edges included.
+spec fn is_straight_ahead(viewer: Person, cell: Cell) -> Bool {
+  (east, south) = (cell.x - viewer.at.x, cell.y - viewer.at.y)
+  match viewer.facing {
+    :north => -south >= east.abs()
+    :north_east => south <= 0 and east >= 0
+    :east => east >= south.abs()
+    :south_east => south >= 0 and east >= 0
+    :south => south >= east.abs()
+    :south_west => south >= 0 and east <= 0
+    :west => -east >= south.abs()
+    :north_west => south <= 0 and east <= 0
+  }
 }
 
 // Only tall scenery blocks a line of sight. People see past each other.

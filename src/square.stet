@@ -54,7 +54,17 @@ pub fn Square.bore_near(self, cell: Cell) -> Id? {
   none
 }
 
-pub fn Square.captor(self) -> Id? { @bore_near(@people[you].at) }
+pub fn Square.captor(self) -> Id? {
+  // The player is collared just when they're in a bore's earshot, and by such a bore.
+  claim (result is not none) == any id in 0..@people.size { @can_collar(id) }
+  claim if result is some(id) { id < @people.size and @can_collar(id) }
+
+  @bore_near(@people[you].at)
+}
+
+spec fn Square.can_collar(self, id: Id) -> Bool {
+  @level.cast[id].role is :bore and sight.is_in_earshot(@level.ground, @people[id], @people[you].at)
+}
 
 pub fn Square.is_over(self) -> Bool { @is_won() or @captor() is not none }
 
