@@ -67,3 +67,22 @@ test "two people have hearts once they've noticed each other" {
   expect cells_with('♥', after(level, "A.."), :waves).is_empty()
   expect cells_with('♥', after(level, "A..."), :waves) == [at(0, 0), at(6, 0)]
 }
+
+test "a bore's earshot is red, even in the gateway, where there's no mark for it" {
+  square = Square(level_with("@ . . . . . . . . B . . >", [cast("B", :bore, :east)]))
+  red = 52  // Dark red, among a terminal's 256 colors.
+  expect grid.cells.filter(cell => sprite_at(square, cell, :waves).background == red)
+    == [at(10, 0), at(11, 0), at(12, 0), at(10, 1), at(11, 1), at(12, 1), at(11, 2)]
+}
+
+test "the shading shows behind somebody who is in view, or in a wave" {
+  level = level_with("@ . A . B . . . . . . . >", [
+    cast("A", :bystander, :east),
+    cast("B", :bystander, :east),
+  ])
+  (b, plain) = (at(4, 0), sprite(:paving).background)
+  expect Shade.all.all(shade => shade.background != plain)
+  expect sprite_at(Square(level), b, :waves).background == plain
+  expect sprite_at(Square(level), b, :view_of(1)).background == Shade.in_view.background
+  expect sprite_at(after(level, "A"), b, :waves).background == Shade.in_wave.background
+}

@@ -377,3 +377,9 @@ test "the replay's list picks out the wave that's shown, on any page" {
     session.send_keys("d")
   }
 }
+
+test "with nobody in sight, Space says so and keeps the wave" {
+  behind_the_tree = "ssss\rwwd"  // In The Bench.
+  expect screen_from_menu("{behind_the_tree} ").contains("There's nobody in sight to wave to")
+  expect screen_from_menu("{behind_the_tree}  a") == screen_from_menu("{behind_the_tree}a")
+}

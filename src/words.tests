@@ -120,3 +120,14 @@ test "wherever a chain has ended in any square, the advice is sound" {
     }
   }
 }
+
+test "each kind of goal is worded with the people that it's about" {
+  (title, expected) = each(
+    ("Good Morning", "Make Ada wave; Make Bruno wave"),
+    ("Old Friends", "Reunite Edna & Fritz"),
+    ("The Post", "Stop Tom on the mat; Make Una wave"),
+    ("Market Day", "Empty the bench; Bring Ida to Jun; Distract Quill"),
+  )
+  square = Square(helpers.level_named(title))
+  expect square.level.goals.map(wanted => goal(square, wanted)).join("; ") == expected
+}
