@@ -91,3 +91,14 @@ test "the walkthroughs wave from where the tips say, and when" {
   expect market_day.ground.tile(at(player.x, player.y - 1)) is :wall
   expect not sight.can_see(market_day.ground, at_the_wave(market_day, "Leo"), player)
 }
+
+// Each script is a fair reading of the words beside it, and loses the square.
+test "no tip describes a wave that loses" {
+  (puzzle, words, script) = each(
+    (the_post, "start when he's two steps short", "rrrrrrrrr.................U"),
+    (the_post, "Wave to Una from the south-east", "rrrrrrrrrrd..U"),
+    (two_shy_people, "from along her own row", "urrrrrrrrdddI"),
+    (passing_by, "Wave to Walt from the west", "u.Wu"),
+  )
+  expect not puzzle.tip.contains(words) or solver.win_from(after(puzzle, script)) is not none
+}

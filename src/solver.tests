@@ -39,8 +39,12 @@ fn played(square: Square, moves: Str) -> Square? {
 
 // Returns the script of a win that takes the fewest steps.
 pub fn shortest_win(level: Level, may_wave: Bool = true) -> Text? {
+  win_from(Square(level), may_wave)
+}
+
+pub fn win_from(start: Square, may_wave: Bool = true) -> Text? {
   var queue = Deque<(Square, Text)>(), seen = Set<Situation>()
-  queue.push_back((Square(level), ""))
+  queue.push_back((start, ""))
   while queue.pop_front() is some((square, script)) {
     for moves in scripts_from(square, may_wave) {
       next = played(square, moves) else continue
