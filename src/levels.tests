@@ -1,6 +1,7 @@
+import ./grid { Column }
 import ./helpers { after, at }
 import ./paths
-import ./person { Person }
+import ./person { Person, you }
 import ./sight
 import ./solver
 import ./square { Square }
@@ -73,8 +74,12 @@ test "every tip can be played out to a win, with the waves that it promises" {
 fn at_the_wave(puzzle: Level, name: Str) -> Person {
   known = walkthroughs.first_where(other => other.puzzle == puzzle) else panic("no walkthrough")
   wave_at = known.script.bytes.find_where(letter => letter is 'A'..='Z') else panic("no wave")
-  id = puzzle.cast.find_where(character => character.name == name) else panic("no such name")
-  after(puzzle, known.script[..wave_at]).people[id]
+  named(after(puzzle, known.script[..wave_at]), name)
+}
+
+fn named(square: Square, name: Str) -> Person {
+  id = square.level.cast.find_where(character => character.name == name) else panic("no such name")
+  square.people[id]
 }
 
 test "the walkthroughs wave from where the tips say, and when" {
@@ -101,4 +106,50 @@ test "no tip describes a wave that loses" {
     (passing_by, "Wave to Walt from the west", "u.Wu"),
   )
   expect not puzzle.tip.contains(words) or solver.win_from(after(puzzle, script)) is not none
+}
+
+// The words of a tip that say where or when to wave, and the moves that it says to make then.
+table Recipe | puzzle: Level  | words: Str                             | moves: Str {
+  cleo       | behind_you     | "Stand between them and wave to one"   | "C."
+  dev        | behind_you     | "Stand between them and wave to one"   | "D."
+  ivy        | two_shy_people | "from along her own row"               | "I"
+  lou        | the_bench      | "while you're in line with Olga"       | "L"
+  una        | the_post       | "when he's two steps short of the mat" | "U"
+  walt       | passing_by     | "from the west just as Zoe turns around at the top" | "Wu"
+}
+
+// Returns whether the tip's words describe this moment.
+fn Recipe.fits(self, square: Square) -> Bool {
+  player = square.people[you].at
+  match self {
+    :cleo | :dev => {
+      (cleo, dev) = (named(square, "Cleo").at, named(square, "Dev").at)
+      sight.is_aimed_at(cleo, dev, player) and sight.is_aimed_at(dev, cleo, player)
+    }
+    :ivy => player.y == named(square, "Ivy").at.y
+    :lou => player.x == named(square, "Olga").at.x and player.y > named(square, "Olga").at.y
+    :una => {
+      (tom, una) = (named(square, "Tom"), named(square, "Una").at)
+      player.x - una.x == player.y - una.y
+        and player.y > una.y
+        and Column.of(tom.at.x + 2 * tom.facing.dx) is some(x)
+        and square.level.ground.tile(at(x, tom.at.y)) is :doormat
+    }
+    :walt => {
+      (walt, zoe) = (named(square, "Walt").at, named(square, "Zoe"))
+      player.y == walt.y and player.x < walt.x and zoe.at.y == 0 and zoe.facing is :south
+    }
+  }
+}
+
+test "a tip that says where or when to wave works wherever and whenever it fits" {
+  set_time_limit(120s)
+  recipe = each(Recipe.all)
+  expect recipe.puzzle.tip.contains(recipe.words)
+
+  scripts = solver.positions(recipe.puzzle, may_wave: false)
+    .filter(position => recipe.fits(position.square))
+    .map(position => position.script + recipe.moves)
+  expect not scripts.is_empty()
+  expect scripts.filter(script => solver.win_from(after(recipe.puzzle, script)) is none) == []
 }

@@ -66,14 +66,14 @@ pub data Position {
 
 // Returns every position of a level, but for those that come after a hopeless one, which are proved
 // to be hopeless too. It finds the ones that can be won by working backward from the wins.
-pub fn positions(level: Level) -> List<Position> {
+pub fn positions(level: Level, may_wave: Bool = true) -> List<Position> {
   var found: List<Position> = [Position { square: Square(level), script: "" }]
   var indexes = Map.of_pairs([(situation(Square(level)), 0)])
   var ways_in: List<List<(Int, Bool)>> = [[]]  // From which position, and whether by waiting.
   var from = 0
   while from < found.size {
     Position { square, script, .. } = copy found[from]
-    for moves in if square.is_hopeless() { [] } else { scripts_from(square, may_wave: true) } {
+    for moves in if square.is_hopeless() { [] } else { scripts_from(square, may_wave) } {
       next = played(square, moves) else continue
       to = indexes.get_or_insert(situation(next), found.size)
       if to == found.size {
