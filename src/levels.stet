@@ -78,7 +78,7 @@ const old_friends = Level(
 const two_shy_people = Level(
   title: "Two Shy People",
   story: "Hal and Ivy come here every day, and neither would ever wave first. If each could be got to answer the other, they might even cross the bridge.",
-  tip: "Ivy is studying her shoes, so catch her eye from along her own row. Her answers will gradually turn her toward Hal.",
+  tip: "Ivy is studying her shoes, so catch her eye from the west end of her own row. Her answers will gradually turn her toward Hal.",
   par: 17,
   map: """
     % . . . H . ~ . . . . . %
@@ -147,7 +147,7 @@ const the_bore = Level(
 const the_post = Level(
   title: "The Post",
   story: "Tom has your parcel, and keeps walking straight past your doormat. Anybody who answers a wave stops for it, so time it well. You owe Una a greeting too.",
-  tip: "Wave to Una from the south-east, and step into line between her and Vic. It's Vic's wave that stops Tom, so start when he's two steps short of the mat.",
+  tip: "Wave to Una from right beside her, on the south-east, and step into line between her and Vic. It's Vic's wave that stops Tom, so start when he's walking west, two steps short of the mat.",
   par: 18,
   map: """
     # # # # # # # # # # # # #
@@ -169,7 +169,7 @@ const the_post = Level(
 const passing_by = Level(
   title: "Passing By",
   story: "Walt and Xena were at school together, and are looking in opposite directions. Nobody else is standing still long enough to help.",
-  tip: "Wave to Walt from the west just as Zoe turns around at the top, and step north. Once he's waving to Zoe, Xena is in line too.",
+  tip: "Keep out of the walkers' way, and stand in Walt's row, one step in from the west edge. Wave to him just as Zoe turns around at the top, and step north. Once he's waving to Zoe, Xena is in line too.",
   par: 15,
   map: """
     % . . . . . . . . . . . %

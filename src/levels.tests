@@ -1,4 +1,4 @@
-import ./grid { Column }
+import ./grid
 import ./helpers { after, at }
 import ./paths
 import ./person { Person, you }
@@ -97,25 +97,14 @@ test "the walkthroughs wave from where the tips say, and when" {
   expect not sight.can_see(market_day.ground, at_the_wave(market_day, "Leo"), player)
 }
 
-// Each script is a fair reading of the words beside it, and loses the square.
-test "no tip describes a wave that loses" {
-  (puzzle, words, script) = each(
-    (the_post, "start when he's two steps short", "rrrrrrrrr.................U"),
-    (the_post, "Wave to Una from the south-east", "rrrrrrrrrrd..U"),
-    (two_shy_people, "from along her own row", "urrrrrrrrdddI"),
-    (passing_by, "Wave to Walt from the west", "u.Wu"),
-  )
-  expect not puzzle.tip.contains(words) or solver.win_from(after(puzzle, script)) is not none
-}
-
 // The words of a tip that say where or when to wave, and the moves that it says to make then.
-table Recipe | puzzle: Level  | words: Str                             | moves: Str {
-  cleo       | behind_you     | "Stand between them and wave to one"   | "C."
-  dev        | behind_you     | "Stand between them and wave to one"   | "D."
-  ivy        | two_shy_people | "from along her own row"               | "I"
-  lou        | the_bench      | "while you're in line with Olga"       | "L"
-  una        | the_post       | "when he's two steps short of the mat" | "U"
-  walt       | passing_by     | "from the west just as Zoe turns around at the top" | "Wu"
+table Recipe | puzzle: Level  | words: Str                           | moves: Str {
+  cleo       | behind_you     | "Stand between them and wave to one" | "C."
+  dev        | behind_you     | "Stand between them and wave to one" | "D."
+  ivy        | two_shy_people | "from the west end of her own row"   | "I"
+  lou        | the_bench      | "while you're in line with Olga"     | "L"
+  una        | the_post       | "when he's walking west, two steps short of the mat" | "Ul"
+  walt       | passing_by     | "one step in from the west edge"     | "Wu"
 }
 
 // Returns whether the tip's words describe this moment.
@@ -126,18 +115,24 @@ fn Recipe.fits(self, square: Square) -> Bool {
       (cleo, dev) = (named(square, "Cleo").at, named(square, "Dev").at)
       sight.is_aimed_at(cleo, dev, player) and sight.is_aimed_at(dev, cleo, player)
     }
-    :ivy => player.y == named(square, "Ivy").at.y
+    :ivy => player.y == named(square, "Ivy").at.y and player.x <= grid.width / 3
     :lou => player.x == named(square, "Olga").at.x and player.y > named(square, "Olga").at.y
     :una => {
-      (tom, una) = (named(square, "Tom"), named(square, "Una").at)
-      player.x - una.x == player.y - una.y
-        and player.y > una.y
-        and Column.of(tom.at.x + 2 * tom.facing.dx) is some(x)
-        and square.level.ground.tile(at(x, tom.at.y)) is :doormat
+      tom = named(square, "Tom")
+      named(square, "Una").at.next(:south_east) == player
+        and tom.facing is :west
+        and tom.at.next(:west)?.next(:west) is some(cell)
+        and square.level.ground.tile(cell) is :doormat
     }
     :walt => {
-      (walt, zoe) = (named(square, "Walt").at, named(square, "Zoe"))
-      player.y == walt.y and player.x < walt.x and zoe.at.y == 0 and zoe.facing is :south
+      // Left alone, the walkers are back where they started after eight steps.
+      is_undisturbed =
+        square.people[1..] == after(passing_by, ".".repeat(square.steps % 8)).people[1..]
+      zoe = named(square, "Zoe")
+      is_undisturbed
+        and player == at(1, named(square, "Walt").at.y)
+        and zoe.at.y == 0
+        and zoe.facing is :south
     }
   }
 }
