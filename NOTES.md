@@ -8,6 +8,13 @@
   the square's cast wins.
 - **Whom is the player's wave meant for?** The player picks somebody in plain sight, who may well be
   looking the other way. The player never answers a wave.
+- **Has somebody taken a wave before they've answered it?** The replay says so. If it's opened in
+  the middle of a chain, or the attempt ended there, it says "Bruno took it by mistake" of somebody
+  who was only about to answer. It could say "was about to" for those waves.
+- **Should each square keep its own attempt?** Only the latest does. Opening another square drops it
+  without asking, as `r` does, and `q` drops all results without asking.
+- **How much should a tip give away?** The Bore's names the waves but no place, and from too far off
+  those waves don't leave time to reach the gate. It could name a place, as most of the others do.
 
 ## Rules that must always hold
 1. Nobody answers a wave that they can't see, or that wasn't aimed their way.
@@ -27,7 +34,8 @@
   somebody may step into a place that has only just been left.
 - A goal stays met once it's been met.
 - Once the chain has ended, the player is told to give up just when no moves can win the square.
-  They're only told to wait at the gate, since a wait anywhere else may lose.
+  They're only told to wait at the gate, since a wait anywhere else may lose. While the chain is
+  still going, they aren't told either way.
 - A sitter who answers gets up, and stays in front of the bench. If somebody is standing there, they
   get up as soon as there's room. Nobody sits down.
 - A bore collars the player within 45 degrees of straight ahead and a little over three cells away,
@@ -38,5 +46,4 @@
 - People choose what to answer from where everybody stood before the player's step, and aim their
   answers at where the wavers are after it.
 - Whoever answers turns to the nearest of eight directions, and stays turned. Only a bore looks back.
-- A replay has the waves up to the present. If the player leaves or is collared in the middle of a
-  chain, its last waves are shown with the people who were about to answer them.
+- Once the player is across or collared, `e` and `t` do nothing until they undo or restart.

@@ -57,8 +57,8 @@ These hold in any square, for any moves. They don't rule out a panic.
   square as it stood while that wave was in the air. The words and the picture that are made from
   those are only tested.
 - **Giving up.** A goal stays met. Once the game finds that the chain has ended without doing what a
-  goal needs, no moves can win the square. Finding that, and the other ways to be stuck, such as a
-  blocked gate, are only tested.
+  goal needs, no moves can win the square. That it does find this is only tested. So are the other
+  ways to be stuck, such as a blocked gate, and just when a goal is met or a square is won.
 - **Bores** collar you just when you're within 45 degrees of straight ahead and a little over three
   cells away, with no tree or wall between. Which way they face is only tested.
 

@@ -48,7 +48,7 @@ pub fn App.move_selection(edit self, direction: Direction) {
   @mode = :choosing(neighbor(id, levels.all.size, direction))
 }
 
-// Going back to a square that isn't finished carries on from where the player left it.
+// Going back to the latest square carries on from where the player left it, unless it's won.
 pub fn App.enter_level(edit self, id: LevelId) {
   if id != @level_id or @attempt.now.is_won() { @attempt = Attempt(levels.all[id]) }
   @level_id = id
