@@ -383,3 +383,73 @@ test "with nobody in sight, Space says so and keeps the wave" {
   expect screen_from_menu("{behind_the_tree} ").contains("There's nobody in sight to wave to")
   expect screen_from_menu("{behind_the_tree}  a") == screen_from_menu("{behind_the_tree}a")
 }
+
+// The game after a script has been played in a fresh square.
+fn app_after(title: Str, script: Str) -> App {
+  id = levels.all.find_where(puzzle => puzzle.title == title) else panic("no such square")
+  var app = App.new()
+  app.enter_level(id)
+  for letter in script.chars { app.play(helpers.move_for(levels.all[id], letter)) }
+  app
+}
+
+// The words below the board, as one line.
+fn message_on(screen: Str) -> Text {
+  screen.lines()[board.rows + 2..screen_rows - 1].join(" ").words().list().join(" ")
+}
+
+// Opens the replay, returns what it says of each wave, and closes it again.
+fn read_replay(edit app: App) -> List<Text> {
+  var session = ui.Session.new((80, 24)), messages = List<Text>()
+  for position, _ in app.attempt.now.chain?.waves else [] {
+    messages.push(message_on(press(edit session, edit app, if position == 0 { "v" } else { "d" })))
+  }
+
+  _ = press(edit session, edit app, "v")
+  messages
+}
+
+test "in the middle of a chain, the replay says who was about to answer" {
+  var app = app_after("Good Morning", "uA")
+  before_the_answers: List<Text> = [
+    "Your wave was meant for Ada, who was about to take it. Bruno was about to take it by mistake.",
+  ]
+  expect read_replay(edit app) == before_the_answers
+
+  app.play(:wait)
+  expect read_replay(edit app) == [
+    "Your wave was meant for Ada, who was right to take it. Bruno took it by mistake.",
+    "Ada's wave was meant for you. Nobody took it by mistake.",
+    "Bruno's wave was meant for you. Nobody took it by mistake.",
+  ]
+
+  app.undo()
+  expect read_replay(edit app) == before_the_answers
+}
+
+test "a player who was collared a step early is told that the bore was about to take the wave" {
+  var app = app_after("The Bore", "rrrrrrruSrrr")
+  expect app.attempt.now.captor() is not none
+  told = read_replay(edit app)
+  expect told[1].ends_with(". Rosa took it by mistake.")
+  expect told[3]
+    == "Sam's wave was meant for Rosa, who had already answered Sam. Quill was about to take it by mistake."
+}
+
+test "of two waves that were left in the air, the replay says which was about to be chosen" {
+  var app = app_after("The Bore", "rrrrrrrSru")
+  expect app.attempt.now.captor() is not none
+  told = read_replay(edit app)
+  expect told[1].ends_with(". Quill and Rosa took it by mistake.")
+  expect told[2..] == [
+    "Quill's wave was meant for Sam, who was about to take it. Nobody took it by mistake.",
+    "Rosa's wave was meant for Sam, who was about to choose Quill's wave over it. Nobody took it by mistake.",
+  ]
+}
+
+test "several people were about to take a wave by mistake" {
+  var app = app_after("Market Day", "rrdrrrurKr")
+  expect app.attempt.now.captor() is not none
+  expect read_replay(edit app)[1]
+    == "Kay's wave was meant for you. Leo and Quill were about to take it by mistake."
+}
