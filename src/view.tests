@@ -1,6 +1,7 @@
 // A Session runs the view with no terminal.
 
 import random
+import ./attempt { Attempt }
 import ./grid
 import ./helpers { cells_with }
 import ./levels
@@ -452,4 +453,60 @@ test "several people were about to take a wave by mistake" {
   expect app.attempt.now.captor() is not none
   expect read_replay(edit app)[1]
     == "Kay's wave was meant for you. Leo and Quill were about to take it by mistake."
+}
+
+// Returns whom the replay's words about a wave give as taking it, in the order of the cast.
+fn named_takers(
+  message: Str,
+  square: Square,
+  wave: Wave,
+  rightly: Str,
+  mistakenly: Str,
+) -> List<Id> {
+  (meaning, some(mistakes)) = message.cut_text(". ") else panic("it isn't two sentences")
+  square.ids().filter(id => if id == wave.meant_for {
+    meaning.ends_with(rightly)
+  } else {
+    mistakes.ends_with(mistakenly) and mistakes.contains(square.level.cast[id].name)
+  })
+}
+
+// Checks the replay's words about a wave against the answers that were given in the next moment.
+fn check_report(message: Str, attempt: Attempt, wave: Wave) {
+  now = attempt.now
+  moments = attempt.past + [Frozen.of(now)]
+  sent = moments.find_where(square => square.in_air().has(wave)) else panic("it was never sent")
+  answers = moments.get(sent + 1)?.in_air() else []
+  expect named_takers(message, now, wave, "was right to take it", "took it by mistake.")
+    == answers.filter(answer => answer.meant_for == wave.by).map(answer => answer.by)
+
+  is_in_air = now.in_air().has(wave)
+  expect named_takers(message, now, wave, "was about to take it", "about to take it by mistake.")
+    == if is_in_air { now.takers(wave.by) } else { [] }
+
+  for rival, character in now.level.cast {
+    if message.contains("who chose {character.name}'s wave") {
+      expect answers.has(Wave { by: wave.meant_for, meant_for: rival })
+    }
+
+    if message.contains("who was about to choose {character.name}'s wave") {
+      expect is_in_air and now.choice(wave.meant_for) == some(rival)
+    }
+  }
+}
+
+test "whenever the replay is opened, it says that a wave was taken just if it was answered" (
+  seed: u64,
+) {
+  var rng = random.new(seed), app = app_after(levels.all[rng.below(levels.all.size)].title, "")
+  var session = ui.Session.new((80, 24))
+  for (count, choices) in [(14, "wsddd"), (1, " "), (3, "\t\t "), (8, "  wasdu")] {
+    for _ in 0..count {
+      _ = press(edit session, edit app, "{Char(choices[rng.below(choices.size)])}")
+      waves = copy app.attempt.now.chain?.waves else continue
+      for position, message in read_replay(edit app) {
+        check_report(message, app.attempt, waves[position])
+      }
+    }
+  }
 }
