@@ -8,9 +8,6 @@
   the square's cast wins.
 - **Whom is the player's wave meant for?** The player picks somebody in plain sight, who may well be
   looking the other way. The player never answers a wave.
-- **Has somebody taken a wave before they've answered it?** The replay says so. If it's opened in
-  the middle of a chain, or the attempt ended there, it says "Bruno took it by mistake" of somebody
-  who was only about to answer. It could say "was about to" for those waves.
 - **Should each square keep its own attempt?** Only the latest does. Opening another square drops it
   without asking, as `r` does, and `q` drops all results without asking.
 - **How much should a tip give away?** The Bore's names the waves but no place, and from too far off
@@ -24,6 +21,8 @@
 5. The replay shows every wave as it happened, and whom it was really meant for.
 6. Every square can be won, and none without waving.
 7. Nobody walks through anybody else, or through the scenery.
+8. The replay never says that somebody took or chose a wave unless they really answered it in this
+   attempt.
 
 ## Other rules
 - A glance that only grazes the corner of a tree or a wall gets past it.
@@ -46,4 +45,6 @@
 - People choose what to answer from where everybody stood before the player's step, and aim their
   answers at where the wavers are after it.
 - Whoever answers turns to the nearest of eight directions, and stays turned. Only a bore looks back.
+- For a wave that's still in the air at the attempt's latest moment, even if the attempt has ended,
+  the replay says who "was about to" take it, or to choose another over it.
 - Once the player is across or collared, `e` and `t` do nothing until they undo or restart.

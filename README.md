@@ -79,6 +79,8 @@ and sitters start out facing north, east, south or west.
   agrees with a plain model of shortest paths.
 - Under random keys, the board's people, arms, `?`, `:`, `+`, `!` and brackets agree with the rules,
   in play, while aiming or looking, and in the replay.
+- Under random keys, the replay says that somebody took a wave just if they answered it, and "was
+  about to" only of a wave that's still in the air.
 - The goals, the bores, the walkers, undo, the narration, the replay's words and keys, and the rest of
   the screen, by examples and by random play.
 

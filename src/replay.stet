@@ -3,8 +3,9 @@ import ./attempt { Attempt }
 import ./chain { Wave }
 import ./square { Square }
 
-// A wave, and the square as it was while that wave was in the air.
-pub data Scene { square: Frozen<Square>, wave: Wave }
+// A wave, and the square as it was while that wave was in the air. `is_pending` means that it
+// still is at the attempt's latest moment, so those who would answer it haven't done so.
+pub data Scene { square: Frozen<Square>, wave: Wave, is_pending: Bool }
 
 pub type Replay {
   pub readonly scenes: List<Scene>,
@@ -33,7 +34,8 @@ pub fn Replay.of(attempt: Attempt) -> Replay? {
     invariant scenes.map(scene => scene.wave)
       == if moves == 0 { [] } else { attempt.moment(moves - 1).waves() }
 
-    scenes.append(square.in_air().map(wave => Scene { square, wave }))
+    is_pending = moves == attempt.past.size
+    scenes.append(square.in_air().map(wave => Scene { square, wave, is_pending }))
   }
 
   if scenes.is_empty() { none } else { Replay { scenes } }

@@ -64,7 +64,7 @@ fn play_screen(app: App, highlight: Highlight, message: Str) {
 fn replay_screen(replay: Replay) {
   scene = replay.scene()
   title = "Wave {replay.position + 1} of {replay.scenes.size}"
-  message = words.reveal_wave(scene.square, scene.wave)
+  message = words.reveal_wave(scene)
   board_screen(
     "Replay",
     scene.square,

@@ -285,7 +285,7 @@ fn check_screen(screen: Str, app: App) {
       check_board(screen, waved, [Wave { by: you, meant_for: id }], none)
     }
     :replaying(replay) => {
-      Scene { square, wave } = replay.scene()
+      Scene { square, wave, .. } = replay.scene()
       check_board(screen, square, [wave], none)
       drawn = helpers.pictures(screen, margin: 1)
       expect cells_with('[', drawn) == [square.people[wave.meant_for].at]

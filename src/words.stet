@@ -3,6 +3,7 @@ import ./chain { Wave }
 import ./level { Goal }
 import ./outlook
 import ./person { Id, you }
+import ./replay { Scene }
 import ./sight
 import ./square { Square }
 
@@ -42,25 +43,34 @@ pub fn view(square: Square, id: Id) -> Text {
   "{name(square, id)} can see a wave from anywhere that's marked +."
 }
 
-// Says whom a wave was meant for, and who took it.
-pub fn reveal_wave(square: Square, wave: Wave) -> Text {
+// Says whom a wave was meant for, and who took it or was about to.
+pub fn reveal_wave(scene: Scene) -> Text {
+  Scene { square, wave, is_pending } = scene
   owner = if wave.by == you { "Your" } else { "{name(square, wave.by)}'s" }
   takers = square.takers(wave.by)
   mistaken = takers.filter(id => id != wave.meant_for)
   reception = if wave.meant_for == you {
     ""
   } else if takers.has(wave.meant_for) {
-    ", who was right to take it"
+    ", who was {if is_pending { "about" } else { "right" }} to take it"
   } else {
-    ", who {excuse(square, wave)}"
+    ", who {excuse(scene)}"
   }
 
-  mistake = if mistaken.is_empty() { "Nobody" } else { names(square, mistaken) }
-  "{owner} wave was meant for {object(square, wave.meant_for)}{reception}.\n{mistake} took it by mistake."
+  mistake = if mistaken.is_empty() {
+    "Nobody took"
+  } else if is_pending {
+    "{names(square, mistaken)} {if mistaken.size == 1 { "was" } else { "were" }} about to take"
+  } else {
+    "{names(square, mistaken)} took"
+  }
+
+  "{owner} wave was meant for {object(square, wave.meant_for)}{reception}.\n{mistake} it by mistake."
 }
 
 // Why a wave wasn't answered by the person that it was meant for.
-fn excuse(square: Square, wave: Wave) -> Text {
+fn excuse(scene: Scene) -> Text {
+  Scene { square, wave, is_pending } = scene
   id = wave.meant_for
   if not sight.can_see(square.level.ground, square.people[id], square.people[wave.by].at) {
     return "never saw it"
@@ -68,7 +78,7 @@ fn excuse(square: Square, wave: Wave) -> Text {
 
   if square.has_answered(id, wave.by) { return "had already answered {object(square, wave.by)}" }
   rival = square.choice(id) else panic("somebody who could answer a wave answers one")
-  "chose {name(square, rival)}'s wave over it"
+  "{if is_pending { "was about to choose" } else { "chose" }} {name(square, rival)}'s wave over it"
 }
 
 pub fn narration(square: Square) -> Text {

@@ -2,9 +2,14 @@ import ./helpers { after, cast, level_with, two_answers }
 import ./levels
 import ./solver
 
+// A scene that the attempt has since moved on from.
+fn earlier(square: Square, wave: Wave) -> Scene {
+  Scene { square: Frozen.of(square), wave, is_pending: false }
+}
+
 test "the replay says why a wave went unanswered" {
   turned_away = level_with("@ . . A . . . . . . . . >", [cast("A", :bystander, :east)])
-  expect reveal_wave(after(turned_away, "A"), Wave { by: you, meant_for: 1 })
+  expect reveal_wave(earlier(after(turned_away, "A"), Wave { by: you, meant_for: 1 }))
     == "Your wave was meant for A, who never saw it.\nNobody took it by mistake."
 
   three = level_with("C . B . @ . A . . . . . >", [
@@ -12,8 +17,16 @@ test "the replay says why a wave went unanswered" {
     cast("B", :bystander, :east),
     cast("C", :bystander, :east),
   ])
-  expect excuse(after(three, "A.."), Wave { by: 3, meant_for: 1 }) == "chose B's wave over it"
-  expect excuse(after(three, "A..."), Wave { by: 1, meant_for: 2 }) == "had already answered A"
+  expect excuse(earlier(after(three, "A.."), Wave { by: 3, meant_for: 1 }))
+    == "chose B's wave over it"
+  expect excuse(earlier(after(three, "A..."), Wave { by: 1, meant_for: 2 }))
+    == "had already answered A"
+}
+
+test "somebody who can't see a wave never saw it, even while it's still in the air" {
+  turned_away = level_with("@ . . A . . . . . . . . >", [cast("A", :bystander, :east)])
+  scene = earlier(after(turned_away, "A"), Wave { by: you, meant_for: 1 })
+  expect reveal_wave(Scene { ..scene, is_pending: true }) == reveal_wave(scene)
 }
 
 test "once the waving is over, the player is only sent to the gate if there's a way to it" {
@@ -34,17 +47,17 @@ test "the replay names everybody who took a wave by mistake, and nobody else" {
     cast("E", :bystander, :east),
     cast("F", :bystander, :west),
   ])
-  expect reveal_wave(after(level, "C"), Wave { by: you, meant_for: 3 })
+  expect reveal_wave(earlier(after(level, "C"), Wave { by: you, meant_for: 3 }))
     == "Your wave was meant for C, who was right to take it.\nA, B and D took it by mistake."
-  expect reveal_wave(after(level, "E"), Wave { by: you, meant_for: 5 })
+  expect reveal_wave(earlier(after(level, "E"), Wave { by: you, meant_for: 5 }))
     == "Your wave was meant for E, who never saw it.\nA, B, C and D took it by mistake."
 }
 
 test "the replay blames each mistake on the wave that caused it" {
   square = after(two_answers(), "B.")
-  expect reveal_wave(square, Wave { by: 2, meant_for: you })
+  expect reveal_wave(earlier(square, Wave { by: 2, meant_for: you }))
     == "B's wave was meant for you.\nC took it by mistake."
-  expect reveal_wave(square, Wave { by: 4, meant_for: you })
+  expect reveal_wave(earlier(square, Wave { by: 4, meant_for: you }))
     == "D's wave was meant for you.\nA took it by mistake."
 }
 
@@ -63,7 +76,7 @@ test "somebody who answers another wave didn't take the one that was meant for t
     cast("B", :bystander, :east),
     cast("C", :bystander, :east),
   ])
-  expect reveal_wave(after(three, "A.."), Wave { by: 3, meant_for: 1 })
+  expect reveal_wave(earlier(after(three, "A.."), Wave { by: 3, meant_for: 1 }))
     == "C's wave was meant for A, who chose B's wave over it.\nNobody took it by mistake."
 }
 
