@@ -148,3 +148,35 @@ test "a tip that says where or when to wave works wherever and whenever it fits"
   expect not scripts.is_empty()
   expect scripts.filter(script => solver.win_from(after(recipe.puzzle, script)) is none) == []
 }
+
+test "The Bore's tip names a place, since its waves come too soon from farther off" {
+  expect after(the_bore, "rrrrdSrrrrrrrr").captor() is not none
+  too_far = after(the_bore, each("rrrrd", "rrrrr"))
+  for letter in "QRS".chars {
+    var waved = copy too_far
+    expect waved.play(helpers.move_for(the_bore, letter)) and solver.win_from(waved) is none
+  }
+
+  end = after(the_bore, "rrrrrrSrrdrrrr")
+  expect end.is_won() and end.steps == 13
+  expect the_bore.tip.contains("six steps east of the start")
+}
+
+test "Two Shy People's tip gives the only step that can win" {
+  waved = each("ddI", "ddrI", "ddrrI", "ddrrrI", "ddrrrrI")
+  for letter in "urdl.".chars {
+    var square = after(two_shy_people, waved)
+    can_win =
+      square.play(helpers.move_for(two_shy_people, letter)) and solver.win_from(square) is not none
+    expect can_win == (letter == 'u')
+  }
+
+  expect two_shy_people.tip.contains("step north")
+}
+
+test "Two Shy People's tip warns that the way over the bridge is going to close" {
+  end = after(two_shy_people, "ddIurruurrrrrrrrrr")
+  expect end.is_won() and end.steps == 17
+  expect solver.win_from(after(two_shy_people, "ddIu...")) is none
+  expect two_shy_people.tip.contains("get across the bridge before they meet")
+}
