@@ -10,6 +10,10 @@
   looking the other way. The player never answers a wave.
 - **Should each square keep its own attempt?** Only the latest does. Opening another square drops it
   without asking, as `r` does, and `q` drops all results without asking.
+- **Should two more tips be reworded?** They've been kept as they were, as the owner asked. Good
+  Morning's "Line them up" names no place, and loses from the south-east, where Ada and Bruno are in
+  line but have their backs to the player. The Bench's doesn't give the step after the wave, and from
+  three cells south of Olga only a step west can win.
 - **How much should a tip give away?** The Bore's names the waves but no place, and from too far off
   those waves don't leave time to reach the gate. It could name a place, as most of the others do.
 

@@ -97,15 +97,27 @@ test "the walkthroughs wave from where the tips say, and when" {
   expect not sight.can_see(market_day.ground, at_the_wave(market_day, "Leo"), player)
 }
 
-// The words of a tip that say where or when to wave, and the moves that it says to make then.
-table Recipe | puzzle: Level  | words: Str                           | moves: Str {
-  cleo       | behind_you     | "Stand between them and wave to one" | "C."
-  dev        | behind_you     | "Stand between them and wave to one" | "D."
-  ivy        | two_shy_people | "from the west end of her own row"   | "I"
-  lou        | the_bench      | "while you're in line with Olga"     | "L"
-  una        | the_post       | "when he's walking west, two steps short of the mat" | "Ul"
-  walt       | passing_by     | "one step in from the west edge"     | "Wu"
+// The words of a tip that say where or when to wave, those that say what to do next, and the moves
+// that they come to.
+table Recipe | puzzle: Level  | words: Str                           | next: Str                        | moves: Str {
+  cleo       | behind_you     | "Stand between them and wave to one" | "stay put"                       | "C."
+  dev        | behind_you     | "Stand between them and wave to one" | "stay put"                       | "D."
+  ivy        | two_shy_people | "from the west end of her own row"   | ""                               | "I"
+  lou        | the_bench      | "while you're in line with Olga"     | ""                               | "L"
+  sam        | the_bore       | "so that the answer catches Rosa"    | "make for the lane"              | "Sr"
+  una        | the_post       | "when he's walking west, two steps short of the mat" | "step into line" | "Ul"
+  walt       | passing_by     | "one step in from the west edge"     | "step north"                     | "Wu"
+  eli        | two_bores      | "from just south of it"              | "Step south"                     | "Ed"
+  leo        | market_day     | "from just south of the pillar"      | "step east"                      | "Lr"
 }
+
+// These two tips give an idea, and say neither where to stand nor whom to wave to.
+expect all.filter(puzzle => not Recipe.all.any(recipe => recipe.puzzle == puzzle))
+  == [good_morning, old_friends]
+
+// The step after the wave decides where the answers go, so a tip has to give it, and not leave it
+// to the search below. The Bench's doesn't, which is an open question in NOTES.md.
+expect Recipe.all.filter(recipe => recipe.next.is_empty()) == [:lou]
 
 // Returns whether the tip's words describe this moment.
 fn Recipe.fits(self, square: Square) -> Bool {
@@ -117,6 +129,11 @@ fn Recipe.fits(self, square: Square) -> Bool {
     }
     :ivy => player.y == named(square, "Ivy").at.y and player.x <= grid.width / 3
     :lou => player.x == named(square, "Olga").at.x and player.y > named(square, "Olga").at.y
+    :sam => {
+      (rosa, sam) = (2, 3)
+      var tried = copy square
+      tried.play(:wave(sam)) and tried.play(:walk(:east)) and tried.choice(rosa) == some(sam)
+    }
     :una => {
       tom = named(square, "Tom")
       named(square, "Una").at.next(:south_east) == player
@@ -134,19 +151,23 @@ fn Recipe.fits(self, square: Square) -> Bool {
         and zoe.at.y == 0
         and zoe.facing is :south
     }
+    :eli => player == at(6, 5) or player == at(6, 6)  // On the east bank, below the bridge.
+    :leo => player.next(:north) == at(3, 4)           // That's the pillar.
   }
 }
+
+fn is_lost(square: Square) -> Bool { not square.is_won() and solver.win_from(square) is none }
 
 test "a tip that says where or when to wave works wherever and whenever it fits" {
   set_time_limit(120s)
   recipe = each(Recipe.all)
-  expect recipe.puzzle.tip.contains(recipe.words)
+  expect recipe.puzzle.tip.contains(recipe.words) and recipe.puzzle.tip.contains(recipe.next)
 
   scripts = solver.positions(recipe.puzzle, may_wave: false)
     .filter(position => recipe.fits(position.square))
     .map(position => position.script + recipe.moves)
   expect not scripts.is_empty()
-  expect scripts.filter(script => solver.win_from(after(recipe.puzzle, script)) is none) == []
+  expect scripts.filter(script => is_lost(after(recipe.puzzle, script))) == []
 }
 
 test "The Bore's tip names a place, since its waves come too soon from farther off" {

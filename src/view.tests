@@ -130,6 +130,11 @@ test "t shows a tip until the next step" {
   expect screen_after("td") == screen_after("d")
 }
 
+test "every tip is shown whole on a screen of 80 by 24" {
+  id = each(0..levels.all.size)
+  expect message_on(screen_from_menu("{"s".repeat(id)}\rt")) == "Tip: {levels.all[id].tip}"
+}
+
 // An ellipsis is how the widgets show that some text didn't fit.
 fn expect_to_fit(screen: Str) { expect not screen.contains("…") }
 
