@@ -14,8 +14,6 @@
   Morning's "Line them up" names no place, and loses from the south-east, where Ada and Bruno are in
   line but have their backs to the player. The Bench's doesn't give the step after the wave, and from
   three cells south of Olga only a step west can win.
-- **How much should a tip give away?** The Bore's names the waves but no place, and from too far off
-  those waves don't leave time to reach the gate. It could name a place, as most of the others do.
 
 ## Rules that must always hold
 1. Nobody answers a wave that they can't see, or that wasn't aimed their way.
@@ -27,6 +25,7 @@
 7. Nobody walks through anybody else, or through the scenery.
 8. The replay never says that somebody took or chose a wave unless they really answered it in this
    attempt.
+9. If I wave from where a tip says, and do what it says next, I can still win.
 
 ## Other rules
 - A glance that only grazes the corner of a tree or a wall gets past it.
@@ -51,4 +50,5 @@
 - Whoever answers turns to the nearest of eight directions, and stays turned. Only a bore looks back.
 - For a wave that's still in the air at the attempt's latest moment, even if the attempt has ended,
   the replay says who "was about to" take it, or to choose another over it.
+- Each tip fits whole on a screen of 80 by 24.
 - Once the player is across or collared, `e` and `t` do nothing until they undo or restart.

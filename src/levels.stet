@@ -78,7 +78,7 @@ const old_friends = Level(
 const two_shy_people = Level(
   title: "Two Shy People",
   story: "Hal and Ivy come here every day, and neither would ever wave first. If each could be got to answer the other, they might even cross the bridge.",
-  tip: "Ivy is studying her shoes, so catch her eye from the west end of her own row. Her answers will gradually turn her toward Hal.",
+  tip: "Ivy is studying her shoes, so catch her eye from the west end of her own row, and step north at once. Her answers will gradually turn her toward Hal. Don't stop to watch, but get across the bridge before they meet, or they'll close the way.",
   par: 17,
   map: """
     % . . . H . ~ . . . . . %
@@ -125,7 +125,7 @@ const the_bench = Level(
 const the_bore = Level(
   title: "The Bore",
   story: "Quill is watching the lane to the gate, and will collar anybody who steps on the red ground. Turn his head and slip past. He looks back four steps after his last wave.",
-  tip: "Wave to Sam so that the answer catches Rosa, and make for the lane. Sam's wave to Rosa is the one that Quill will take.",
+  tip: "Wave to Sam from six steps east of the start, due north of Rosa, and the answer will catch her. Step south, then go straight east to the gate without stopping. Sam's wave to Rosa is the one that Quill will take.",
   par: 13,
   map: """
     % . . . . . . . . . . . %

@@ -51,6 +51,7 @@ const walkthroughs: List<Walkthrough> = [
   walkthrough(two_shy_people, "ddIurruurrrrrrrrrr", "YI IY IJ IK IH"),
   walkthrough(the_bench, "rrrL.rrrrrrrrru", "YL LY OL MO OM NO"),
   walkthrough(the_bore, "rrrrrrSrrdrrrr", "YS SY RS SR QS"),
+  walkthrough(the_bore, "rrrrrrSdrrrrrr", "YS SY RS SR QS"),
   walkthrough(the_post, "rrrrrrrrr....Ulrrrr", "YU UY VU TV"),
   walkthrough(passing_by, "ruWurrrrrrrrrrrd", "YW WY WZ XW"),
   walkthrough(two_bores, "rrrrrrdEddrrrurrr", "YE EY BE DE CE"),
@@ -85,6 +86,8 @@ fn named(square: Square, name: Str) -> Person {
 test "the walkthroughs wave from where the tips say, and when" {
   expect at_the_wave(two_shy_people, "You").at.y == at_the_wave(two_shy_people, "Ivy").at.y
 
+  expect at_the_wave(the_bore, "You").at.x == at_the_wave(the_bore, "Rosa").at.x
+
   tom = at_the_wave(the_post, "Tom")
   expect the_post.ground.tile(at(tom.at.x + 2 * tom.facing.dx, tom.at.y)) is :doormat
   expect at_the_wave(the_post, "Una").at.next(:south_east) == at_the_wave(the_post, "You").at
@@ -99,16 +102,16 @@ test "the walkthroughs wave from where the tips say, and when" {
 
 // The words of a tip that say where or when to wave, those that say what to do next, and the moves
 // that they come to.
-table Recipe | puzzle: Level  | words: Str                           | next: Str                        | moves: Str {
-  cleo       | behind_you     | "Stand between them and wave to one" | "stay put"                       | "C."
-  dev        | behind_you     | "Stand between them and wave to one" | "stay put"                       | "D."
-  ivy        | two_shy_people | "from the west end of her own row"   | ""                               | "I"
-  lou        | the_bench      | "while you're in line with Olga"     | ""                               | "L"
-  sam        | the_bore       | "so that the answer catches Rosa"    | "make for the lane"              | "Sr"
-  una        | the_post       | "when he's walking west, two steps short of the mat" | "step into line" | "Ul"
-  walt       | passing_by     | "one step in from the west edge"     | "step north"                     | "Wu"
-  eli        | two_bores      | "from just south of it"              | "Step south"                     | "Ed"
-  leo        | market_day     | "from just south of the pillar"      | "step east"                      | "Lr"
+table Recipe | puzzle: Level  | words: Str                           | next: Str                           | moves: Str {
+  cleo       | behind_you     | "Stand between them and wave to one" | "stay put"                          | "C."
+  dev        | behind_you     | "Stand between them and wave to one" | "stay put"                          | "D."
+  ivy        | two_shy_people | "from the west end of her own row"   | "step north at once"                | "Iu"
+  lou        | the_bench      | "while you're in line with Olga"     | ""                                  | "L"
+  sam        | the_bore       | "from six steps east of the start"   | "Step south, then go straight east" | "Sdrrrrrr"
+  una        | the_post       | "when he's walking west, two steps short of the mat" | "step into line"    | "Ul"
+  walt       | passing_by     | "one step in from the west edge"     | "step north"                        | "Wu"
+  eli        | two_bores      | "from just south of it"              | "Step south"                        | "Ed"
+  leo        | market_day     | "from just south of the pillar"      | "step east"                         | "Lr"
 }
 
 // These two tips give an idea, and say neither where to stand nor whom to wave to.
@@ -129,11 +132,7 @@ fn Recipe.fits(self, square: Square) -> Bool {
     }
     :ivy => player.y == named(square, "Ivy").at.y and player.x <= grid.width / 3
     :lou => player.x == named(square, "Olga").at.x and player.y > named(square, "Olga").at.y
-    :sam => {
-      (rosa, sam) = (2, 3)
-      var tried = copy square
-      tried.play(:wave(sam)) and tried.play(:walk(:east)) and tried.choice(rosa) == some(sam)
-    }
+    :sam => player == at(the_bore.start[you].at.x + 6, the_bore.start[you].at.y)
     :una => {
       tom = named(square, "Tom")
       named(square, "Una").at.next(:south_east) == player
@@ -200,4 +199,13 @@ test "Two Shy People's tip warns that the way over the bridge is going to close"
   expect end.is_won() and end.steps == 17
   expect solver.win_from(after(two_shy_people, "ddIu...")) is none
   expect two_shy_people.tip.contains("get across the bridge before they meet")
+}
+
+test "whoever follows Two Shy People's tip and gets across the bridge can win" {
+  set_time_limit(120s)
+  start = after(two_shy_people, each("ddIu", "ddrIu", "ddrrIu", "ddrrrIu", "ddrrrrIu"))
+  river = 6
+  across = solver.positions_from(start).filter(position => position.square.people[you].at.x > river)
+  expect not across.is_empty()
+  expect across.filter(position => not position.can_be_won).map(position => position.script) == []
 }

@@ -64,11 +64,15 @@ pub data Position {
   can_be_won_after_waiting: Bool = false,
 }
 
-// Returns every position of a level, but for those that come after a hopeless one, which are proved
-// to be hopeless too. It finds the ones that can be won by working backward from the wins.
 pub fn positions(level: Level, may_wave: Bool = true) -> List<Position> {
-  var found: List<Position> = [Position { square: Square(level), script: "" }]
-  var indexes = Map.of_pairs([(situation(Square(level)), 0)])
+  positions_from(Square(level), may_wave)
+}
+
+// Returns every position from here on, but for those that come after a hopeless one, which are
+// proved to be hopeless too. It finds the ones that can be won by working backward from the wins.
+pub fn positions_from(start: Square, may_wave: Bool = true) -> List<Position> {
+  var found: List<Position> = [Position { square: start, script: "" }]
+  var indexes = Map.of_pairs([(situation(start), 0)])
   var ways_in: List<List<(Int, Bool)>> = [[]]  // From which position, and whether by waiting.
   var from = 0
   while from < found.size {
