@@ -118,6 +118,13 @@ test "the menu remembers the best win" {
   expect screen_after("{win_in_par}r{win_slowly}{escape}").contains("★ Good Morning")
 }
 
+test "a win that's one step over par gets neither the praise nor the star" {
+  one_over = "." + win_in_par
+  expect screen_after(one_over).contains("You're across, in 15 steps! It can be done in 14.")
+  menu_screen = screen_after(one_over + escape)
+  expect menu_screen.contains("✓ Good Morning") and not menu_screen.contains("★ Good Morning")
+}
+
 test "a visit to the menu doesn't lose an unfinished square" {
   var app = App.new(), session = ui.Session.new((80, 24))
   session.send_keys("\rww  d{escape}")
