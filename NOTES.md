@@ -1,15 +1,6 @@
 # Notes
 
 ## Open questions about the spec
-- **Nearest of which waves?** A person picks the nearest of the waves that they could answer. A
-  nearer wave that's aimed elsewhere, or comes from somebody they've already answered, doesn't keep
-  them from answering a farther one.
-- **What about a tie?** Of two waves that are equally near, the one from whoever is listed first in
-  the square's cast wins.
-- **Whom is the player's wave meant for?** The player picks somebody in plain sight, who may well be
-  looking the other way. The player never answers a wave.
-- **Should each square keep its own attempt?** Only the latest does. Opening another square drops it
-  without asking, as `r` does, and `q` drops all results without asking.
 - **Should two more tips be reworded?** They've been kept as they were, as the owner asked. Good
   Morning's "Line them up" names no place, and loses from the south-east, where Ada and Bruno are in
   line but have their backs to the player. The Bench's doesn't give the step after the wave, and from
@@ -28,6 +19,12 @@
 9. If I wave from where a tip says, and do what it says next, I can still win.
 
 ## Other rules
+- A person picks the nearest of the waves that they could answer. A nearer wave that's aimed
+  elsewhere, or comes from somebody they've already answered, doesn't keep them from answering a
+  farther one.
+- Of two waves that are equally near, the one from whoever is listed first in the square's cast wins.
+- The player waves to somebody in plain sight, who may well be looking the other way. The player
+  never answers a wave.
 - A glance that only grazes the corner of a tree or a wall gets past it.
 - Two people have noticed each other once each has answered a wave of the other's. Shy people then
   walk toward each other by the shortest free way, and are together when they're side by side.
@@ -50,5 +47,8 @@
 - Whoever answers turns to the nearest of eight directions, and stays turned. Only a bore looks back.
 - For a wave that's still in the air at the attempt's latest moment, even if the attempt has ended,
   the replay says who "was about to" take it, or to choose another over it.
+- Only the latest square keeps its attempt. Opening another square drops it without asking, as `r`
+  does, and `q` drops all results without asking.
+- A star, and "Nobody could have done it in fewer.", are only for a win in par.
 - Each tip fits whole on a screen of 80 by 24.
 - Once the player is across or collared, `e` and `t` do nothing until they undo or restart.
