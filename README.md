@@ -54,8 +54,9 @@ These hold in any square, for any moves. They don't rule out a panic.
   nobody is on a bench but a sitter in the seat that they started in. Until the game is over, you go
   where you ask to if that's open ground with nobody on it. Where the others go is only tested.
 - **The replay** has every wave of the attempt once, in order, with whom it was meant for and the
-  square as it stood while that wave was in the air. The words and the picture that are made from
-  those are only tested.
+  square as it stood while that wave was in the air. It marks just the waves that are still in the
+  air, and whoever was about to answer any other really did so in this attempt. The words and the
+  picture that are made from those are only tested.
 - **Giving up.** A goal stays met. Once the game finds that the chain has ended without doing what a
   goal needs, no moves can win the square. That it does find this is only tested. So are the other
   ways to be stuck, such as a blocked gate, and just when a goal is met or a square is won.

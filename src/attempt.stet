@@ -1,4 +1,5 @@
 // One try at a level, with every moment of it so far.
+import ./chain { Wave }
 import ./level { Level }
 import ./square { Move, Square }
 
@@ -10,6 +11,15 @@ pub type Attempt { pub readonly past: List<Frozen<Square>> = [], pub readonly no
   claim every i in 0..@past.size {
     @moment(i + 1).waves() == @moment(i).waves() + @moment(i + 1).in_air()
   }
+  // Whoever was about to answer in one moment has done so in the next.
+  claim every i in 0..@past.size { is_answered(@moment(i), @moment(i + 1)) }
+
+// Whether everybody who was about to answer in the earlier square has done so by the later one.
+pub spec fn is_answered(earlier: Square, later: Square) -> Bool {
+  every id in 0..earlier.people.size {
+    if earlier.choice(id) is some(waver) { later.waves().has(Wave { by: id, meant_for: waver }) }
+  }
+}
 
 // The square after this many moves.
 pub spec fn Attempt.moment(self, moves: Int) -> Square {

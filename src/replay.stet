@@ -1,5 +1,5 @@
 // Goes back over a chain one wave at a time, to show whom each was meant for.
-import ./attempt { Attempt }
+import ./attempt { Attempt, is_answered }
 import ./chain { Wave }
 import ./square { Square }
 
@@ -29,10 +29,31 @@ pub fn Replay.of(attempt: Attempt) -> Replay? {
     }
   }
 
+  // Just the waves that are still in the air are pending. Whoever was about to answer in any other
+  // scene really did so in this attempt.
+  claim if result is some(replay) {
+    every scene in replay.scenes {
+      scene.is_pending == attempt.now.in_air().has(scene.wave)
+        and (scene.is_pending or is_answered(scene.square, attempt.now))
+    }
+  }
+
   var scenes = List<Scene>()
   for moves, square in attempt.past + [Frozen.of(attempt.now)] {
     invariant scenes.map(scene => scene.wave)
       == if moves == 0 { [] } else { attempt.moment(moves - 1).waves() }
+
+    invariant every scene in scenes {
+      scene.is_pending or is_answered(scene.square, attempt.moment(moves))
+    }
+
+    invariant every scene in scenes {
+      if moves <= attempt.past.size {
+        not scene.is_pending
+      } else {
+        scene.is_pending == attempt.now.in_air().has(scene.wave)
+      }
+    }
 
     is_pending = moves == attempt.past.size
     scenes.append(square.in_air().map(wave => Scene { square, wave, is_pending }))
