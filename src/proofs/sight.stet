@@ -59,11 +59,11 @@ proof fn cell_with_a_point_is_near(dx: Int, dy: Int, x: Int, y: Int, part: Int, 
 
   // The same goes down the square.
   point_is_between(dy, y, part, whole)
-  scaled_error(dx, error_y, whole)
+  scaled_error(dx, error_y, whole)  // This limits the second of the two errors.
 
   // The center's distance from the line is made up of the point's two errors, so it's small too.
   cross = dx * y - dy * x
-  prove whole * cross == dy * error_x - dx * error_y
+  prove whole * cross == dy * error_x - dx * error_y  // Here are the two errors.
   prove 2 * (whole * cross).abs() < whole * (dx.abs() + dy.abs())
 }
 
