@@ -1,10 +1,7 @@
 # Notes
 
 ## Open questions about the spec
-- **Should two more tips be reworded?** They've been kept as they were, as the owner asked. Good
-  Morning's "Line them up" names no place, and loses from the south-east, where Ada and Bruno are in
-  line but have their backs to the player. The Bench's doesn't give the step after the wave, and from
-  three cells south of Olga only a step west can win.
+None.
 
 ## Rules that must always hold
 1. Nobody answers a wave that they can't see, or that wasn't aimed their way.
@@ -17,6 +14,11 @@
 8. The replay never says that somebody took or chose a wave unless they really answered it in this
    attempt.
 9. If I wave from where a tip says, and do what it says next, I can still win.
+10. If I follow the third hint from any position, I win in just the steps that the first hint gave,
+    and no way is shorter.
+11. A hint says that I can't get across just when no moves can win, and `b` never undoes more than it
+    has to.
+12. Asking for a hint never moves anybody or costs a step.
 
 ## Other rules
 - A person picks the nearest of the waves that they could answer. A nearer wave that's aimed
@@ -34,7 +36,7 @@
 - A goal stays met once it's been met.
 - Once the chain has ended, the player is told to give up just when no moves can win the square.
   They're only told to wait at the gate, since a wait anywhere else may lose. While the chain is
-  still going, they aren't told either way.
+  still going, only a hint tells them either way.
 - A sitter who answers gets up, and stays in front of the bench. If somebody is standing there, they
   get up as soon as there's room. Nobody sits down.
 - A bore collars the player within 45 degrees of straight ahead and a little over three cells away,
@@ -49,6 +51,26 @@
   the replay says who "was about to" take it, or to choose another over it.
 - Only the latest square keeps its attempt. Opening another square drops it without asking, as `r`
   does, and `q` drops all results without asking.
-- A star, and "Nobody could have done it in fewer.", are only for a win in par.
-- Each tip fits whole on a screen of 80 by 24.
+- A star, and "Nobody could have done it in fewer.", are only for a win in par without help. A win is
+  "with help" if the second or third hint's advice has been seen since the attempt began. Undoing or
+  visiting the menu doesn't clear that, and restarting does. It never takes away an earlier star.
+- Each tip fits whole on a screen of 80 by 24. So do the message and the hint together, and the
+  bottom row.
+- A tip that names a place to wave from also gives the move after the wave.
 - Once the player is across or collared, `e` and `t` do nothing until they undo or restart.
+- `?` works whenever the player can walk, and when they're collared. So it does nothing while they
+  aim, in the replay or once they're across. Over the tip or the eyes, it closes those and goes on to
+  the next hint.
+- Of equally good moves, a hint takes the first of: a wave (to whoever is first in the cast), east,
+  north, south, west, wait. The second hint describes the way that the third would lead.
+- Once the player has waved, the second hint is skipped. If it's up when they wave, the first
+  replaces it, and stays even if the wave is undone.
+- The mark shows with the second and third hints until the wave, even on the player's own cell. It
+  shows without color, and hides nobody.
+- While no moves can win, every hint gives the fewest undos that reach a position that can be won,
+  with the wave counting as one, and `?` only shows the first hint or puts the hints away. `b` works
+  just while those words are on the screen, and leaves the same hint up.
+- A hint stays up through walking, aiming, waving, waiting and undoing. While the player aims, it's
+  about the position before the wave. The tip, the eyes and the replay hide it and its mark.
+  Restarting, winning or opening the menu puts it away.
+- No key takes more than a second, in any square.
