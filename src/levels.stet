@@ -20,7 +20,7 @@ fn cast(name: Str, role: Role, facing: Direction) -> Character { Character { nam
 const good_morning = Level(
   title: "Good Morning",
   story: "You owe Ada and Bruno a greeting each, and you have only one wave in you. Walk with the arrow keys, and press space to see who would take it.",
-  tip: "A wave carries on past the one it's meant for. Line them up.",
+  tip: "A wave carries on past the one it's meant for. Line them up. From one step north of the start, a wave to Ada will catch Bruno too. Then head east.",
   par: 14,
   map: """
     % % . . . . . . . . . % %
@@ -101,7 +101,7 @@ const two_shy_people = Level(
 const the_bench = Level(
   title: "The Bench",
   story: "Your gran is on her way, and likes a bench to herself. Lou, Mae and Ned are much too polite to wave back sitting down.",
-  tip: "Start with Lou, while you're in line with Olga. Once Olga has joined in, she can work her way along the bench.",
+  tip: "Wave to Lou from anywhere due south of Olga, and step west. Once Olga has joined in, she can work her way along the bench.",
   par: 14,
   map: """
     % * * # # # # # # # * * %

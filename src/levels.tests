@@ -50,6 +50,9 @@ const walkthroughs: List<Walkthrough> = [
   walkthrough(old_friends, "rrrrurrE.rrrrrrd", "GE EG FE EF"),
   walkthrough(two_shy_people, "ddIurruurrrrrrrrrr", "YI IY IJ IK IH"),
   walkthrough(the_bench, "rrrL.rrrrrrrrru", "YL LY OL MO OM NO"),
+  walkthrough(the_bench, "rrrLlrrrrrrrrrru", "YL LY OL MO OM NO"),
+  walkthrough(the_bench, "rrrdLlrrrrrrrrrruu", "YL LY OL MO OM NO"),
+  walkthrough(the_bench, "rrrddLlrrrrrrrrrruuu", "YL LY OL MO OM NO"),
   walkthrough(the_bore, "rrrrrrSrrdrrrr", "YS SY RS SR QS"),
   walkthrough(the_bore, "rrrrrrSdrrrrrr", "YS SY RS SR QS"),
   walkthrough(the_post, "rrrrrrrrr....Ulrrrr", "YU UY VU TV"),
@@ -103,10 +106,11 @@ test "the walkthroughs wave from where the tips say, and when" {
 // The words of a tip that say where or when to wave, those that say what to do next, and the moves
 // that they come to.
 table Recipe | puzzle: Level  | words: Str                           | next: Str                           | moves: Str {
+  ada        | good_morning   | "From one step north of the start"   | "Then head east"                    | "Ar"
   cleo       | behind_you     | "Stand between them and wave to one" | "stay put"                          | "C."
   dev        | behind_you     | "Stand between them and wave to one" | "stay put"                          | "D."
   ivy        | two_shy_people | "from the west end of her own row"   | "step north at once"                | "Iu"
-  lou        | the_bench      | "while you're in line with Olga"     | ""                                  | "L"
+  lou        | the_bench      | "from anywhere due south of Olga"    | "step west"                         | "Ll"
   sam        | the_bore       | "from six steps east of the start"   | "Step south, then go straight east" | "Sdrrrrrr"
   una        | the_post       | "when he's walking west, two steps short of the mat" | "step into line"    | "Ul"
   walt       | passing_by     | "one step in from the west edge"     | "step north"                        | "Wu"
@@ -114,18 +118,18 @@ table Recipe | puzzle: Level  | words: Str                           | next: Str
   leo        | market_day     | "from just south of the pillar"      | "step east"                         | "Lr"
 }
 
-// These two tips give an idea, and say neither where to stand nor whom to wave to.
-expect all.filter(puzzle => not Recipe.all.any(recipe => recipe.puzzle == puzzle))
-  == [good_morning, old_friends]
+// This tip gives an idea, and says neither where to stand nor whom to wave to.
+expect all.filter(puzzle => not Recipe.all.any(recipe => recipe.puzzle == puzzle)) == [old_friends]
 
 // The step after the wave decides where the answers go, so a tip has to give it, and not leave it
-// to the search below. The Bench's doesn't, which is an open question in NOTES.md.
-expect Recipe.all.filter(recipe => recipe.next.is_empty()) == [:lou]
+// to the search below.
+expect Recipe.all.all(recipe => not recipe.next.is_empty())
 
 // Returns whether the tip's words describe this moment.
 fn Recipe.fits(self, square: Square) -> Bool {
   player = square.people[you].at
   match self {
+    :ada => good_morning.start[you].at.next(:north) == player
     :cleo | :dev => {
       (cleo, dev) = (named(square, "Cleo").at, named(square, "Dev").at)
       sight.is_aimed_at(cleo, dev, player) and sight.is_aimed_at(dev, cleo, player)
