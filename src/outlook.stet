@@ -4,7 +4,8 @@ import ./level { Goal }
 import ./person { Person, you }
 import ./square { Move, Square }
 
-const moves: List<Move> = [:walk(:east), :walk(:north), :walk(:south), :walk(:west), :wait]
+// Every move but a wave, in the order that a hint prefers them.
+pub const moves: List<Move> = [:walk(:east), :walk(:north), :walk(:south), :walk(:west), :wait]
 
 // All that the future depends on once a chain is over. The way that the player faces doesn't count.
 data Situation { player: Cell, others: List<Person>, achieved: List<Goal> }
