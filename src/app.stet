@@ -1,6 +1,7 @@
 // The state of the interface, and what the player can do to it.
 import ./attempt { Attempt }
 import ./grid { Direction }
+import ./hints { Advice, Hints }
 import ./levels
 import ./person { Id, you }
 import ./replay { Replay }
@@ -15,6 +16,8 @@ pub type Mode =
   | looking(Id)  // The board shows what this person can see.
   | replaying(Replay)
 
+pub type Notice = tip | nobody_in_sight
+
 // `notice` is shown in place of the narration until the next key. `best_steps` has the fewest steps
 // that each square has been won in.
 pub type App {
@@ -22,7 +25,8 @@ pub type App {
   pub readonly best_steps: Map<LevelId, Size> = Map(),
   pub readonly attempt: Attempt,
   pub readonly mode: Mode = :choosing(0),
-  pub readonly notice: Text? = none,
+  pub readonly notice: Notice? = none,
+  pub readonly hints: Hints = Hints(),
 }
 
 pub fn App.new() -> App { App { attempt: Attempt(levels.all[0]) } }
@@ -33,6 +37,7 @@ pub fn App.play(edit self, move: Move) {
   @set_mode(:walking)
   @attempt.play(move)
   if @attempt.now.is_won() {
+    @hints.put_away()
     edit best = @best_steps.get_or_insert(@level_id, @attempt.now.steps)
     best = min(best, @attempt.now.steps)
   }
@@ -40,7 +45,32 @@ pub fn App.play(edit self, move: Move) {
 
 pub fn App.show_tip(edit self) {
   @set_mode(:walking)
-  @notice = "Tip: {@attempt.now.level.tip}"
+  @notice = :tip
+}
+
+pub fn App.ask_for_hint(edit self) {
+  @set_mode(:walking)
+  @hints.ask(@attempt.now)
+}
+
+// What the hint says, if one is showing. The tip, the eyes and the replay hide it.
+pub fn App.advice(self) -> Advice? {
+  if @mode is :walking | :aiming(_) and @notice != some(:tip) {
+    @hints.advice(@attempt)
+  } else {
+    none
+  }
+}
+
+// Makes the undos that the hint asks for, if it asks for any.
+pub fn App.back_up(edit self) {
+  some(:undo(moves)) = @advice() else return
+  for _ in 0..moves { @undo() }
+}
+
+pub fn App.open_menu(edit self) {
+  @set_mode(:choosing(@level_id))
+  @hints.put_away()
 }
 
 pub fn App.move_selection(edit self, direction: Direction) {
@@ -50,7 +80,10 @@ pub fn App.move_selection(edit self, direction: Direction) {
 
 // Going back to the latest square carries on from where the player left it, unless it's won.
 pub fn App.enter_level(edit self, id: LevelId) {
-  if id != @level_id or @attempt.now.is_won() { @attempt = Attempt(levels.all[id]) }
+  if id != @level_id or @attempt.now.is_won() {
+    (@attempt, @hints) = (Attempt(levels.all[id]), Hints())
+  }
+
   @level_id = id
   @set_mode(:walking)
 }
@@ -59,7 +92,7 @@ pub fn App.enter_level(edit self, id: LevelId) {
 pub fn App.next_level(edit self) {
   match LevelId.of(@level_id + 1) {
     some(next) => @enter_level(next)
-    none => @set_mode(:choosing(@level_id))
+    none => @open_menu()
   }
 }
 
@@ -76,6 +109,7 @@ pub fn App.undo(edit self) {
 pub fn App.restart(edit self) {
   @set_mode(:walking)
   @attempt.restart()
+  @hints.put_away()
 }
 
 // Looks through the next person's eyes, or stops looking after the last.
@@ -95,7 +129,7 @@ pub fn App.start_aiming(edit self) {
   @set_mode(:walking)
   match @targets().first() {
     some(first) => @mode = :aiming(first)
-    none => @notice = "There's nobody in sight to wave to from here."
+    none => @notice = :nobody_in_sight
   }
 }
 

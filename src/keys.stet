@@ -1,4 +1,5 @@
-// What each key does. A key that's given `help` is listed on the bottom row.
+// What each key does. A key that's given `help` is listed on the bottom row, which is full
+// once the player has waved.
 import extra/term_ui as ui
 import ./app { App, LevelId }
 import ./grid { Heading }
@@ -14,6 +15,9 @@ pub fn handle(edit app: App) {
     :aiming(target) => handle_aiming(edit app, target)
     :replaying(replay) => handle_replay(edit app, replay.is_playing)
   }
+
+  // The hint that asks for this key says so, which leaves room on the bottom row.
+  if is_typed("b") { app.back_up() }
 }
 
 pub fn handle_quit() {
@@ -28,8 +32,9 @@ fn handle_menu(edit app: App, id: LevelId) {
 fn handle_square(edit app: App) {
   if app.attempt.now.is_won() {
     if ui.is_pressed(:enter, help: "go on") { app.next_level() }
-  } else if not app.attempt.now.is_over() {
-    handle_walking(edit app)
+  } else {
+    if not app.attempt.now.is_over() { handle_walking(edit app) }
+    if ui.is_pressed(:char('?'), help: "hint") { app.ask_for_hint() }
   }
 
   if app.attempt.now.chain is not none and ui.is_pressed(:char('v'), help: "replay") {
@@ -37,11 +42,11 @@ fn handle_square(edit app: App) {
   }
 
   if ui.is_pressed(:char('u'), help: "undo") or ui.is_pressed(:backspace) { app.undo() }
-  if ui.is_pressed(:char('r'), help: "restart") { app.restart() }
+  if ui.is_pressed(:char('r'), help: "reset") { app.restart() }
   if app.mode is :looking(_) {
     if ui.is_pressed(:escape, help: "back") { app.set_mode(:walking) }
   } else if ui.is_pressed(:escape, help: "menu") {
-    app.set_mode(:choosing(app.level_id))
+    app.open_menu()
   }
 }
 
@@ -54,7 +59,7 @@ fn handle_walking(edit app: App) {
     app.play(:wait)
   }
 
-  if ui.is_pressed(:char('e'), help: "eyes") { app.look() }
+  if ui.is_pressed(:char('e'), help: "see") { app.look() }
   if ui.is_pressed(:char('t'), help: "tip") { app.show_tip() }
 }
 

@@ -24,7 +24,7 @@ pub fn show(edit app: App) {
       ui.column(height: :fill, padding: margins, () => {
         match app.mode {
           :choosing(id) => menu.show(app, id)
-          :walking => play_screen(app, :waves, app.notice else words.narration(app.attempt.now))
+          :walking => play_screen(app, :waves, walking_message(app))
           :aiming(id) => play_screen(
             app,
             :meaning_of(Wave { by: you, meant_for: id }),
@@ -45,6 +45,14 @@ pub fn show(edit app: App) {
   keys.handle_quit()
 }
 
+fn walking_message(app: App) -> Text {
+  match app.notice {
+    some(:tip) => "Tip: {app.attempt.now.level.tip}"
+    some(:nobody_in_sight) => "There's nobody in sight to wave to from here."
+    none => words.narration(app.attempt.now)
+  }
+}
+
 fn play_screen(app: App, highlight: Highlight, message: Str) {
   square = app.attempt.now
   board_screen(
@@ -59,6 +67,12 @@ fn play_screen(app: App, highlight: Highlight, message: Str) {
       cast_list(square)
     },
   )
+
+  if app.advice() is some(advice) {
+    ui.column(padding: (1, 0), () => ui.label(words.hint(square, advice), style: Style {
+      bold: true,
+    }))
+  }
 }
 
 fn replay_screen(replay: Replay) {

@@ -206,6 +206,8 @@ test "any keys in any square leave a screen that fits" (square: u8, choices: Lis
     "\r",
     "e",
     "t",
+    "?",
+    "b",
     "u",
     "r",
     "v",
@@ -331,7 +333,7 @@ test "nothing but a step or a wait moves a chain on" (choices: List<u8>) {
   waved = copy app.attempt
   for choice in choices.first_items(30) {
     // A replay has its own uses for Space and the arrows.
-    keys = if app.mode is :replaying(_) { " adetv\t\r\x1b" } else { "etv\t\r\x1b" }
+    keys = if app.mode is :replaying(_) { " adetv?b\t\r\x1b" } else { "etv?b\t\r\x1b" }
     _ = press(edit session, edit app, "{Char(keys[choice % keys.size])}")
     session.advance(3s)
     _ = render(edit session, edit app)

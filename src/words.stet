@@ -1,5 +1,6 @@
 // Puts what's happening in a square into words.
 import ./chain { Wave }
+import ./hints { Advice }
 import ./level { Goal }
 import ./outlook
 import ./person { Id, you }
@@ -21,6 +22,9 @@ fn names(square: Square, ids: [Id]) -> Text {
   "{all[..all.size - 1].join(", ")} and {all[all.size - 1]}"
 }
 
+// As in "1 step" and "1200 steps". The screen's other numbers have no commas either.
+fn counted(count: Size, noun: Str) -> Text { "{count} {noun}{if count == 1 { "" } else { "s" }}" }
+
 pub fn goal(square: Square, wanted: Goal) -> Text {
   match wanted {
     :get_wave(id) => "Make {name(square, id)} wave"
@@ -41,6 +45,17 @@ pub fn aim(preview: Square, target: Id) -> Text {
 
 pub fn view(square: Square, id: Id) -> Text {
   "{name(square, id)} can see a wave from anywhere that's marked +."
+}
+
+pub fn hint(square: Square, given: Advice) -> Text {
+  match given {
+    :undo(moves) => "You can't get across from here. Press b to undo {counted(moves, "move")}."
+    :distance(steps) => {
+      over = square.steps + steps - square.level.par
+      verdict = if over > 0 { "{over} over par" } else { "par" }
+      "You can still get across, in {counted(steps, "more step")}. That's {verdict}."
+    }
+  }
 }
 
 // Says whom a wave was meant for, and who took it or was about to.

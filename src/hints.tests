@@ -1,0 +1,171 @@
+// Tries the hints through the game's keys, and reads them back from a screen of 80 by 24.
+import extra/term_ui as ui
+import ./app { App }
+import ./board
+import ./helpers
+import ./levels
+import ./view
+
+const escape = "\x1b"
+const hint_row = 22
+
+type Game { app: App, session: ui.Session, screen: Text = "" }
+
+// A fresh game, with this square open.
+fn Game.new(title: Str) -> Game {
+  id = levels.all.find_where(puzzle => puzzle.title == title) else panic("no such square")
+  var game = Game { app: App.new(), session: ui.Session.new((80, 24)) }
+  game.press("s".repeat(id) + "\r")
+  game
+}
+
+fn Game.press(edit self, keys: Str) {
+  for key in keys.chars {
+    @session.send_keys("{key}")
+    edit app = @app
+    frame = @session.render((edit provider) => with ui.View = edit provider { view.show(edit app) })
+    @screen = frame.text()
+    expect not @screen.contains("…")  // That's how the widgets show that some text didn't fit.
+  }
+}
+
+// Types the keys for a script's moves.
+fn Game.play(edit self, script: Str) {
+  for letter in script.chars {
+    match helpers.move_for(@app.attempt.now.level, letter) {
+      :walk(:north) => @press("w")
+      :walk(:south) => @press("s")
+      :walk(:west) => @press("a")
+      :walk(_) => @press("d")
+      :wait => @press(".")
+      :wave(id) => {
+        expect @app.attempt.now.can_wave_to(id)
+        @press(" ")
+        while @app.mode != :aiming(id) { @press("\t") }
+        @press(" ")
+      }
+    }
+  }
+}
+
+fn Game.row(self, row: Size) -> Text { @screen.lines()[row].trim() }
+
+fn Game.hint(self) -> Text { @row(hint_row) }
+
+fn Game.message(self) -> Text {
+  @screen.lines()[board.rows + 2..hint_row].join(" ").words().list().join(" ")
+}
+
+test "the first hint gives the fewest steps, and keeps up with them" {
+  var game = Game("Good Morning")
+  story = game.message()
+  expect game.hint() == ""
+  game.press("?")
+  expect game.hint() == "You can still get across, in 14 more steps. That's par."
+  expect game.message() == story
+
+  game.play(".")
+  expect game.hint() == "You can still get across, in 14 more steps. That's 1 over par."
+  game.press("u")
+  game.play("uArrrrrrrrdrrr")
+  expect game.hint() == "You can still get across, in 1 more step. That's par."
+}
+
+test "in the middle of a chain, a hint says how far to undo, and b goes there" {
+  var game = Game("Two Shy People")
+  game.press("?")
+  game.play("ddI")
+  waved = copy game.app.attempt
+  game.play("r")
+  expect not game.app.attempt.now.in_air().is_empty()
+  expect game.hint() == "You can't get across from here. Press b to undo 1 move."
+  game.play("rr")
+  expect game.hint() == "You can't get across from here. Press b to undo 3 moves."
+  game.press("b")
+  expect game.app.attempt == waved
+  expect game.hint() == "You can still get across, in 15 more steps. That's par."
+}
+
+test "a player who is collared can ask for a hint" {
+  var game = Game("The Bore")
+  game.play("rrrrrrruSrrr")
+  game.press("?")
+  expect game.message().starts_with("Quill has you by the sleeve.")
+  expect game.hint() == "You can't get across from here. Press b to undo 2 moves."
+  game.press("b")
+  expect game.screen.contains("Steps: 9 ")
+  expect game.hint() == "You can still get across, in 6 more steps. That's 2 over par."
+}
+
+test "b gives the wave back if it has to, and counts it as a move" {
+  var game = Game("Market Day")
+  game.play("rrdrrrurKr")
+  game.press("?")
+  expect game.app.attempt.now.captor() is not none
+  expect game.hint() == "You can't get across from here. Press b to undo 2 moves."
+  game.press("b")
+  expect game.screen.contains("· Wave once")
+  expect game.hint() == "You can still get across, in 12 more steps. That's 5 over par."
+}
+
+test "b does nothing unless a hint on the screen asks for it" {
+  var game = Game("Two Shy People")
+  (script, keys) = each(("ddIu", "?"), ("ddIr", ""), ("ddIr", "??"), ("ddIr", "?t"), ("ddIr", "?e"))
+  game.play(script)
+  game.press(keys)
+  (screen, attempt) = (copy game.screen, copy game.app.attempt)
+  game.press("b")
+  expect game.screen == screen and game.app.attempt == attempt
+}
+
+test "the tip, the eyes and the replay hide a hint until they're closed" {
+  var game = Game("Good Morning")
+  game.play("uA")
+  game.press("?")
+  screen = copy game.screen
+  (open, close) = each(("t", "du"), ("e", escape), ("v", "v"))
+  game.press(open)
+  expect not game.screen.contains("get across")
+  game.press(close)
+  expect game.screen == screen
+}
+
+test "a hint stays up while the player aims, and is about the position before the wave" {
+  var game = Game("Two Shy People")
+  game.press("?")
+  hint = game.hint()
+  game.press(each(" ", " \t", " ?", " b"))
+  expect game.message().starts_with("Wave to") and game.hint() == hint
+}
+
+test "a hint stays up when there's nobody to wave to" {
+  var game = Game("The Bench")
+  game.press("?wwd ")
+  expect game.message() == "There's nobody in sight to wave to from here."
+  expect game.hint().starts_with("You can still get across")
+}
+
+test "restarting, winning or opening the menu puts a hint away" {
+  var game = Game("Good Morning")
+  game.play("uArrrrrrrrdrrr")
+  game.press("?" + each("r", "d", "d?", "du", "{escape}\r"))
+  expect game.hint() == ""
+}
+
+test "another square has hints of its own" {
+  var game = Game("Good Morning")
+  game.press("?{escape}s\r?")
+  expect game.hint() == "You can still get across, in 13 more steps. That's par."
+}
+
+test "the bottom row lists ? beside all the other keys" {
+  var game = Game("The Bore")
+  (script, listed) = each(
+    ("", "space wave  . wait  e see  t tip  ? hint  u undo"),
+    ("rrrrrrS", "space wait  e see  t tip  ? hint  v replay  u undo"),
+    ("rrrrrrruSrrr", "? hint  v replay  u undo"),
+    ("rrrrrrSdrrrrrr", "enter go on  v replay  u undo"),
+  )
+  game.play(script)
+  expect game.row(23) == "{listed}  r reset  escape menu  q quit"
+}
