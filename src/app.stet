@@ -36,8 +36,8 @@ pub fn App.set_mode(edit self, take mode: Mode) { (@mode, @notice) = (mode, none
 pub fn App.play(edit self, move: Move) {
   @set_mode(:walking)
   @attempt.play(move)
+  @hints.follow(@attempt.now)
   if @attempt.now.is_won() {
-    @hints.put_away()
     edit best = @best_steps.get_or_insert(@level_id, @attempt.now.steps)
     best = min(best, @attempt.now.steps)
   }

@@ -46,15 +46,27 @@ pub fn badge_style(id: Id) -> Style {
 // What to pick out on the board.
 pub type Highlight = waves | view_of(Id) | meaning_of(Wave)
 
-pub fn draw(edit frame: Frame, square: Square, highlight: Highlight) {
+// `mark` is the place that a hint says to wave from.
+pub fn draw(edit frame: Frame, square: Square, highlight: Highlight, mark: Cell? = none) {
   for cell in grid.cells {
     look = sprite_at(square, cell, highlight)
     style = Style { color: :numbered(look.color), background: :numbered(look.background) }
     frame.put(cell.x * cell_columns, cell.y * cell_rows, look.top, style)
     frame.put(cell.x * cell_columns, cell.y * cell_rows + 1, look.bottom, style)
+    if mark == some(cell) { draw_mark(edit frame, cell, look) }
   }
 
   if highlight is :meaning_of(wave) { draw_meaning(edit frame, square, wave) }
+}
+
+// Points at a cell from its corners, which leaves room for whoever is in it. Only an arm that's
+// raised to the west reaches a corner, and that stays.
+fn draw_mark(edit frame: Frame, cell: Cell, look: Sprite) {
+  (column, style) = (cell.x * cell_columns, marker_style(look))
+  for row, line in [look.top, look.bottom] {
+    if not line.starts_with("\\") { frame.put(column, cell.y * cell_rows + row, ">", style) }
+    frame.put(column + 3, cell.y * cell_rows + row, "<", style)
+  }
 }
 
 // Draws a dotted line from the waver to the one that they meant, who is put in brackets.
@@ -67,17 +79,17 @@ fn draw_meaning(edit frame: Frame, square: Square, wave: Wave) {
     row = from.y * cell_rows + 1 + (2 * down * dot + dots).floor_div(2 * dots)
     cell = Cell { x: column / cell_columns, y: row / cell_rows }
     if not square.people.any(somebody => somebody.at == cell) {
-      frame.put(column, row, "•", marker_style(square, cell, wave))
+      frame.put(column, row, "•", marker_style(sprite_at(square, cell, :meaning_of(wave))))
     }
   }
 
-  frame.put(to.x * cell_columns, to.y * cell_rows + 1, "[", marker_style(square, to, wave))
-  frame.put(to.x * cell_columns + 3, to.y * cell_rows + 1, "]", marker_style(square, to, wave))
+  style = marker_style(sprite_at(square, to, :meaning_of(wave)))
+  frame.put(to.x * cell_columns, to.y * cell_rows + 1, "[", style)
+  frame.put(to.x * cell_columns + 3, to.y * cell_rows + 1, "]", style)
 }
 
-fn marker_style(square: Square, cell: Cell, wave: Wave) -> Style {
-  background = sprite_at(square, cell, :meaning_of(wave)).background
-  Style { color: :numbered(231), background: :numbered(background), bold: true }
+fn marker_style(under: Sprite) -> Style {
+  Style { color: :numbered(231), background: :numbered(under.background), bold: true }
 }
 
 fn sprite_at(square: Square, cell: Cell, highlight: Highlight) -> Sprite {

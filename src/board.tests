@@ -86,3 +86,27 @@ test "the shading shows behind somebody who is in view, or in a wave" {
   expect sprite_at(Square(level), b, :view_of(1)).background == Shade.in_view.background
   expect sprite_at(after(level, "A"), b, :waves).background == Shade.in_wave.background
 }
+
+test "a hint's mark shows in its cell alone, and hides no part of anybody" {
+  level = level_with("A . _ @ . . B . . . . . >", [
+    cast("A", :bystander, :east),
+    cast("B", :bystander, :west),
+  ])
+  (script, highlight) = each(
+    ("", Highlight.waves),
+    ("A", Highlight.meaning_of(Wave { by: you, meant_for: 1 })),
+    ("B", Highlight.meaning_of(Wave { by: you, meant_for: 2 })),
+  )
+  (square, mark) = (after(level, script), at(each(0..grid.width), 0))
+  var plain = Frame.new((columns, rows)), marked = Frame.new((columns, rows))
+  draw(edit plain, square, highlight)
+  draw(edit marked, square, highlight, mark)
+  (before, now) = (helpers.pictures(plain.text(), 0), helpers.pictures(marked.text(), 0))
+  expect helpers.cells_with('<', now) == [mark]
+  expect grid.cells.filter(cell => now[cell.index()] != before[cell.index()]) == [mark]
+  for somebody in square.people {
+    for position, part in before[somebody.at.index()] {
+      if part != ' ' { expect now[somebody.at.index()][position] == part }
+    }
+  }
+}

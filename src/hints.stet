@@ -1,14 +1,26 @@
 // Which hint is up, and what it has to say about the player's position.
 import ./attempt { Attempt }
-import ./chart { Chart }
-import ./square { Square }
+import ./chart { Chart, PlannedWave }
+import ./grid { Cell }
+import ./square { Move, Square }
 
 // The hints, in the order that they're given.
-pub type Hint = distance
+pub type Hint = distance | place | move
 
 pub type Advice =
   | undo(moves: Size)  // No moves can win, and it takes this many undos to mend that.
   | distance(steps: Size)
+  | place(PlannedWave)
+  | move(Move, PlannedWave?)
+
+// The cell to mark on the board.
+pub fn Advice.mark(self) -> Cell? {
+  match self {
+    :undo(_) | :distance(_) => none
+    :place(wave) => wave.place
+    :move(_, wave) => wave?.place
+  }
+}
 
 // These belong to one square, which is charted when the first hint is asked for.
 pub type Hints { chart: Frozen<Chart>? = none, pub readonly current: Hint? = none }
@@ -18,7 +30,24 @@ pub fn Hints.new() -> Hints { Hints {} }
 // Shows the next hint, or puts them away after the last.
 pub fn Hints.ask(edit self, square: Square) {
   if @chart is none { @chart = Frozen.of(Chart(square.level)) }
-  @current = if @current is none { :distance } else { none }
+  @current = after(@current, @charted().steps_left(square) is not none, square.chain is not none)
+}
+
+table after(hint: Hint?, can_win: Bool, has_waved: Bool) -> Hint? {
+  none                            | _    | _     => :distance
+  some(:distance)                 | true | false => :place
+  some(:distance) or some(:place) | true | _     => :move
+  _                               | _    | _     => none
+}
+
+fn Hints.charted(self) -> read Chart {
+  @chart else panic("a square is charted before a hint is shown")
+}
+
+// Keeps up with a move that the player has made.
+pub fn Hints.follow(edit self, square: Square) {
+  if square.is_won() { @put_away() }
+  if square.chain is not none and @current == some(:place) { @current = :distance }
 }
 
 pub fn Hints.put_away(edit self) { @current = none }
@@ -26,10 +55,12 @@ pub fn Hints.put_away(edit self) { @current = none }
 // Returns none if no hint is up.
 pub fn Hints.advice(self, attempt: Attempt) -> Advice? {
   hint = try @current
-  chart = @chart else panic("a square is charted before a hint is shown")
+  chart = @charted()
   steps = chart.steps_left(attempt.now) else return :undo(undos_needed(chart, attempt))
   match hint {
     :distance => :distance(steps)
+    :place => :place(chart.planned_wave(attempt.now) else panic("a wave replaces this hint"))
+    :move => :move(chart.best_move(attempt.now), chart.planned_wave(attempt.now))
   }
 }
 

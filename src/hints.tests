@@ -2,7 +2,8 @@
 import extra/term_ui as ui
 import ./app { App }
 import ./board
-import ./helpers
+import ./grid { Cell }
+import ./helpers { at }
 import ./levels
 import ./view
 
@@ -56,6 +57,31 @@ fn Game.message(self) -> Text {
   @screen.lines()[board.rows + 2..hint_row].join(" ").words().list().join(" ")
 }
 
+fn Game.marks(self) -> List<Cell> {
+  helpers.cells_with('<', helpers.pictures(@screen, margin: 1))
+}
+
+// Does what the third hint says until the square is won, and returns the moves as a script.
+fn Game.follow_hints(edit self) -> Text {
+  var script = ""
+  while not @app.attempt.now.is_won() {
+    letter: Text = match @hint().words().list() {
+      ["Step", "east."] => "r"
+      ["Step", "north."] => "u"
+      ["Step", "south."] => "d"
+      ["Step", "west."] => "l"
+      ["Wait."] => "."
+      ["Wave", "to", name, "now."] => name[..1]
+      else => panic("that isn't a move")
+    }
+
+    @play(letter)
+    script.add(letter)
+  }
+
+  script
+}
+
 test "the first hint gives the fewest steps, and keeps up with them" {
   var game = Game("Good Morning")
   story = game.message()
@@ -84,6 +110,8 @@ test "in the middle of a chain, a hint says how far to undo, and b goes there" {
   game.press("b")
   expect game.app.attempt == waved
   expect game.hint() == "You can still get across, in 15 more steps. That's par."
+  game.press("?")
+  expect game.hint() == "Step north." and game.marks() == []
 }
 
 test "a player who is collared can ask for a hint" {
@@ -106,6 +134,9 @@ test "b gives the wave back if it has to, and counts it as a move" {
   game.press("b")
   expect game.screen.contains("· Wave once")
   expect game.hint() == "You can still get across, in 12 more steps. That's 5 over par."
+  game.press("?")
+  expect game.hint() == "Wave to Leo from the marked place, 1 step from now."
+  expect game.marks().map(cell => cell.next(:east)) == [some(game.app.attempt.now.people[0].at)]
 }
 
 test "b does nothing unless a hint on the screen asks for it" {
@@ -168,4 +199,91 @@ test "the bottom row lists ? beside all the other keys" {
   )
   game.play(script)
   expect game.row(23) == "{listed}  r reset  escape menu  q quit"
+}
+
+test "each press gives more away, and the third hint leads across" {
+  var game = Game("Good Morning")
+  game.press("?")
+  expect game.marks() == []
+  game.press("?")
+  expect game.hint() == "Wave to Ada from the marked place, 1 step from now."
+  expect game.marks() == [at(0, 3)]
+  game.press("?")
+  expect game.hint() == "Step north." and game.marks() == [at(0, 3)]
+  expect game.follow_hints() == "uArrrrrrrrdrrrr"
+}
+
+test "the press after the third puts the hints away, and none costs a step" {
+  var game = Game("Good Morning")
+  game.play("..")
+  screen = copy game.screen
+  game.press("?b")
+  expect game.hint() == "You can still get across, in 14 more steps. That's 2 over par."
+  game.press("???")
+  expect game.screen == screen and screen.contains("Steps: 2 ")
+}
+
+test "the second hint counts down to a wave that has to be timed" {
+  var game = Game("The Post")
+  game.press("??")
+  expect game.hint() == "Wave to Una from the marked place, 13 steps from now."
+  expect game.marks() == [at(9, 4)]
+  game.play("....")
+  expect game.hint() == "Wave to Una from the marked place, 9 steps from now."
+  expect game.marks() == [at(9, 4)]
+}
+
+test "once a moment has been missed, the hints find another wave" {
+  var game = Game("Passing By")
+  game.press(".?")
+  expect game.hint() == "You can still get across, in 19 more steps. That's 5 over par."
+  game.press("?")
+  expect game.hint() == "Wave to Walt from the marked place, 9 steps from now."
+  expect game.marks() == [at(4, 3)]
+}
+
+test "a wave replaces the second hint with the first, and then the second is skipped" {
+  var game = Game("Old Friends")
+  game.press("??")
+  game.play("rrrrurr")
+  expect game.hint() == "Wave to Edna now." and game.marks() == [at(6, 3)]
+  game.play("E")
+  expect game.hint() == "You can still get across, in 8 more steps. That's par."
+  expect game.marks() == []
+  game.press("?")
+  expect game.hint() == "Wait."
+}
+
+test "the tip and the eyes hide the mark too, and ? closes them and goes on" {
+  var game = Game("Good Morning")
+  game.press("??" + each("t", "e"))
+  expect game.marks() == []
+  game.press("?")
+  expect game.hint() == "Step north." and game.message().starts_with("You owe Ada")
+}
+
+test "any hint gives the undos when the square is lost, and is still up after b" {
+  var game = Game("The Bore")
+  game.press(each("?", "??", "???"))
+  game.play("rrrrrrrdrr")
+  (hint, marks) = (game.hint(), game.marks())
+  game.play("r")
+  expect game.hint() == "You can't get across from here. Press b to undo 1 move."
+  expect game.marks() == []
+  game.press("b")
+  expect game.hint() == hint and game.marks() == marks
+
+  game.play("r")
+  game.press("?")
+  expect game.hint() == ""
+  game.press("?u")
+  expect game.hint().starts_with("You can still get across")
+}
+
+test "in every square, the third hint's words lead across in par" {
+  set_time_limit(120s)
+  puzzle = levels.all[each(0..levels.all.size)]
+  var game = Game(puzzle.title)
+  game.press("???")
+  expect helpers.after(puzzle, game.follow_hints()).steps == puzzle.par
 }

@@ -4,6 +4,7 @@ import extra/tui { Style }
 import ./app { App }
 import ./board { Highlight }
 import ./chain { Wave }
+import ./grid { Cell }
 import ./keys
 import ./menu
 import ./person { you }
@@ -54,11 +55,12 @@ fn walking_message(app: App) -> Text {
 }
 
 fn play_screen(app: App, highlight: Highlight, message: Str) {
-  square = app.attempt.now
+  (square, advice) = (app.attempt.now, app.advice())
   board_screen(
     square.level.title,
     app.preview(),
     highlight,
+    advice?.mark(),
     message,
     "Steps: {square.steps} (par {square.level.par})",
     () => {
@@ -68,8 +70,8 @@ fn play_screen(app: App, highlight: Highlight, message: Str) {
     },
   )
 
-  if app.advice() is some(advice) {
-    ui.column(padding: (1, 0), () => ui.label(words.hint(square, advice), style: Style {
+  if advice is some(given) {
+    ui.column(padding: (1, 0), () => ui.label(words.hint(square, given), style: Style {
       bold: true,
     }))
   }
@@ -83,6 +85,7 @@ fn replay_screen(replay: Replay) {
     "Replay",
     scene.square,
     :meaning_of(scene.wave),
+    none,
     message,
     title,
     () => wave_list(replay),
@@ -94,13 +97,14 @@ fn board_screen(
   title: Str,
   square: Square,
   highlight: Highlight,
+  mark: Cell?,
   message: Str,
   side_title: Str,
   side: fn(),
 ) {
   ui.row(height: :fixed(board.rows + 2), () => {
     ui.panel(title, width: :fixed(board.columns + 2), () => {
-      ui.canvas((edit frame) => board.draw(edit frame, square, highlight))
+      ui.canvas((edit frame) => board.draw(edit frame, square, highlight, mark))
     })
 
     ui.panel(side_title, width: :fill, padding: (1, 0), side)

@@ -6,7 +6,7 @@ import ./outlook
 import ./person { Id, you }
 import ./replay { Scene }
 import ./sight
-import ./square { Square }
+import ./square { Move, Square }
 
 pub fn name(square: Square, id: Id) -> Text { square.level.cast[id].name }
 
@@ -55,6 +55,17 @@ pub fn hint(square: Square, given: Advice) -> Text {
       verdict = if over > 0 { "{over} over par" } else { "par" }
       "You can still get across, in {counted(steps, "more step")}. That's {verdict}."
     }
+    :place(wave) if wave.steps_away > 0 => "Wave to {name(square, wave.target)} from the marked place, {counted(wave.steps_away, "step")} from now."
+    :place(wave) => instruction(square, :wave(wave.target))
+    :move(move, _) => instruction(square, move)
+  }
+}
+
+fn instruction(square: Square, move: Move) -> Text {
+  match move {
+    :walk(heading) => "Step {heading.name}."
+    :wait => "Wait."
+    :wave(id) => "Wave to {name(square, id)} now."
   }
 }
 
