@@ -16,13 +16,18 @@ pub type Mode =
   | looking(Id)  // The board shows what this person can see.
   | replaying(Replay)
 
+pub table Award | symbol: Str {
+  crossed       | "✓"
+  star          | "★"
+}
+
 pub type Notice = tip | nobody_in_sight
 
-// `notice` is shown in place of the narration until the next key. `best_steps` has the fewest steps
-// that each square has been won in.
+// `notice` is shown in place of the narration until the next key. `awards` has the best that
+// each square has earned.
 pub type App {
   pub readonly level_id: LevelId = 0,
-  pub readonly best_steps: Map<LevelId, Size> = Map(),
+  pub readonly awards: Map<LevelId, Award> = Map(),
   pub readonly attempt: Attempt,
   pub readonly mode: Mode = :choosing(0),
   pub readonly notice: Notice? = none,
@@ -38,8 +43,8 @@ pub fn App.play(edit self, move: Move) {
   @attempt.play(move)
   @hints.follow(@attempt.now)
   if @attempt.now.is_won() {
-    edit best = @best_steps.get_or_insert(@level_id, @attempt.now.steps)
-    best = min(best, @attempt.now.steps)
+    edit best = @awards.get_or_insert(@level_id, :crossed)
+    if @attempt.now.steps <= @attempt.now.level.par and not @hints.has_helped { best = :star }
   }
 }
 
@@ -109,7 +114,7 @@ pub fn App.undo(edit self) {
 pub fn App.restart(edit self) {
   @set_mode(:walking)
   @attempt.restart()
-  @hints.put_away()
+  @hints.restart()
 }
 
 // Looks through the next person's eyes, or stops looking after the last.

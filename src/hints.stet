@@ -22,8 +22,13 @@ pub fn Advice.mark(self) -> Cell? {
   }
 }
 
-// These belong to one square, which is charted when the first hint is asked for.
-pub type Hints { chart: Frozen<Chart>? = none, pub readonly current: Hint? = none }
+// These belong to one square, which is charted when the first hint is asked for. `has_helped`
+// means that the second or third hint's advice has been seen in this attempt.
+pub type Hints {
+  chart: Frozen<Chart>? = none,
+  pub readonly current: Hint? = none,
+  pub readonly has_helped: Bool = false,
+}
 
 pub fn Hints.new() -> Hints { Hints {} }
 
@@ -31,6 +36,7 @@ pub fn Hints.new() -> Hints { Hints {} }
 pub fn Hints.ask(edit self, square: Square) {
   if @chart is none { @chart = Frozen.of(Chart(square.level)) }
   @current = after(@current, @charted().steps_left(square) is not none, square.chain is not none)
+  if @current is some(:place | :move) { @has_helped = true }
 }
 
 table after(hint: Hint?, can_win: Bool, has_waved: Bool) -> Hint? {
@@ -51,6 +57,8 @@ pub fn Hints.follow(edit self, square: Square) {
 }
 
 pub fn Hints.put_away(edit self) { @current = none }
+
+pub fn Hints.restart(edit self) { (@current, @has_helped) = (none, false) }
 
 // Returns none if no hint is up.
 pub fn Hints.advice(self, attempt: Attempt) -> Advice? {

@@ -8,7 +8,12 @@ import ./levels
 import ./view
 
 const escape = "\x1b"
+const message_row = board.rows + 2
 const hint_row = 22
+
+// A win in Good Morning, and what it's told.
+const in_par = "uArrrrrrrrdrrrr"
+const praise = "You're across, in 14 steps! Nobody could have done it in fewer."
 
 type Game { app: App, session: ui.Session, screen: Text = "" }
 
@@ -54,7 +59,7 @@ fn Game.row(self, row: Size) -> Text { @screen.lines()[row].trim() }
 fn Game.hint(self) -> Text { @row(hint_row) }
 
 fn Game.message(self) -> Text {
-  @screen.lines()[board.rows + 2..hint_row].join(" ").words().list().join(" ")
+  @screen.lines()[message_row..hint_row].join(" ").words().list().join(" ")
 }
 
 fn Game.marks(self) -> List<Cell> {
@@ -210,7 +215,16 @@ test "each press gives more away, and the third hint leads across" {
   expect game.marks() == [at(0, 3)]
   game.press("?")
   expect game.hint() == "Step north." and game.marks() == [at(0, 3)]
-  expect game.follow_hints() == "uArrrrrrrrdrrrr"
+  expect game.follow_hints() == in_par
+  expect game.row(message_row) == "You're across, in 14 steps, with help."
+  game.press(escape)
+  expect game.screen.contains("✓ Good Morning")
+
+  game.press("\r?")
+  game.play(in_par)
+  expect game.row(message_row) == praise
+  game.press(escape)
+  expect game.screen.contains("★ Good Morning")
 }
 
 test "the press after the third puts the hints away, and none costs a step" {
@@ -286,4 +300,34 @@ test "in every square, the third hint's words lead across in par" {
   var game = Game(puzzle.title)
   game.press("???")
   expect helpers.after(puzzle, game.follow_hints()).steps == puzzle.par
+}
+
+test "help is remembered when the hints are put away, through undo and through the menu" {
+  var game = Game("Good Morning")
+  game.press(each("????", "d??u", "??{escape}\r", "w  ??uu"))
+  game.play(in_par)
+  game.press("ud")
+  expect game.row(message_row) == "You're across, in 14 steps, with help."
+  game.press(escape)
+  expect game.screen.contains("✓ Good Morning")
+}
+
+test "a new attempt starts without help, and the first hint and b are free" {
+  var game = Game("Good Morning")
+  lost = "? \t d"  // Ada doesn't take this wave to Bruno.
+  game.press(each("???r", "???{escape}s\r{escape}w\r", "{lost}???", "{lost}b"))
+  while not game.app.attempt.past.is_empty() { game.press("u") }
+  game.play(in_par)
+  expect game.row(message_row) == praise
+  game.press(escape)
+  expect game.screen.contains("★ Good Morning")
+}
+
+test "a win with help takes away no star, and isn't told how it could be shorter" {
+  var game = Game("Good Morning")
+  game.play(in_par)
+  game.press("u??.d")
+  expect game.row(message_row) == "You're across, in 15 steps, with help."
+  game.press(escape)
+  expect game.screen.contains("★ Good Morning")
 }

@@ -40,18 +40,12 @@ pub fn show(app: App, selected: LevelId) {
 
 fn level_list(app: App, selected: LevelId) {
   for id, level in levels.all {
-    best = app.best_steps.get(id)
-    mark = if best is some(steps) {
-      if steps <= level.par { "★" } else { "✓" }
-    } else {
-      " "
-    }
-
+    mark = app.awards.get(id)?.symbol else " "
     ui.label("{mark} {level.title}", style: Style { reverse: id == selected })
   }
 
   ui.spacer()
-  if app.best_steps.size == levels.all.size {
+  if app.awards.size == levels.all.size {
     ui.text("Every square crossed. Yes, that was for you.", style: Style {
       color: :green,
       bold: true,

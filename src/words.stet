@@ -107,8 +107,8 @@ fn excuse(scene: Scene) -> Text {
   "{if is_pending { "was about to choose" } else { "chose" }} {name(square, rival)}'s wave over it"
 }
 
-pub fn narration(square: Square) -> Text {
-  if square.is_won() { return victory(square) }
+pub fn narration(square: Square, had_help: Bool = false) -> Text {
+  if square.is_won() { return victory(square, had_help) }
 
   if square.captor() is some(bore) { return capture(square, bore) }
   chain = square.chain else {
@@ -150,14 +150,16 @@ fn capture(square: Square, bore: Id) -> Text {
   "{name(square, bore)} has you by the sleeve. \"{anecdote}\"\nThere goes the afternoon. Undo with u, or restart with r."
 }
 
-fn victory(square: Square) -> Text {
-  verdict = if square.steps <= square.level.par {
-    "Nobody could have done it in fewer."
+fn victory(square: Square, had_help: Bool) -> Text {
+  verdict = if had_help {
+    ", with help."
+  } else if square.steps <= square.level.par {
+    "! Nobody could have done it in fewer."
   } else {
-    "It can be done in {square.level.par}."
+    "! It can be done in {square.level.par}."
   }
 
-  "You're across, in {square.steps} steps! {verdict}\nPress v to see whom each wave was meant for, or Enter to go on."
+  "You're across, in {square.steps} steps{verdict}\nPress v to see whom each wave was meant for, or Enter to go on."
 }
 
 fn action(square: Square, wave: Wave) -> Text {
