@@ -1,11 +1,14 @@
 // Tries the hints through the game's keys, and reads them back from a screen of 80 by 24.
+import random
 import extra/term_ui as ui
 import ./app { App }
 import ./board
 import ./grid { Cell }
 import ./helpers { at }
 import ./levels
+import ./solver
 import ./view
+import ./words
 
 const escape = "\x1b"
 const message_row = board.rows + 2
@@ -35,21 +38,25 @@ fn Game.press(edit self, keys: Str) {
   }
 }
 
+table key_for(step: Move) -> Char {
+  :walk(:north) => 'w'
+  :walk(:south) => 's'
+  :walk(:west)  => 'a'
+  :walk(:east)  => 'd'
+  else          => '.'
+}
+
 // Types the keys for a script's moves.
 fn Game.play(edit self, script: Str) {
   for letter in script.chars {
     match helpers.move_for(@app.attempt.now.level, letter) {
-      :walk(:north) => @press("w")
-      :walk(:south) => @press("s")
-      :walk(:west) => @press("a")
-      :walk(_) => @press("d")
-      :wait => @press(".")
       :wave(id) => {
         expect @app.attempt.now.can_wave_to(id)
         @press(" ")
         while @app.mode != :aiming(id) { @press("\t") }
         @press(" ")
       }
+      step => @press("{key_for(step)}")
     }
   }
 }
@@ -66,22 +73,26 @@ fn Game.marks(self) -> List<Cell> {
   helpers.cells_with('<', helpers.pictures(@screen, margin: 1))
 }
 
+// The move that the hint's words give, as a letter of a script.
+fn Game.advised_letter(self) -> Char {
+  match @hint().words().list() {
+    ["Step", "east."] => 'r'
+    ["Step", "north."] => 'u'
+    ["Step", "south."] => 'd'
+    ["Step", "west."] => 'l'
+    ["Wait."] => '.'
+    ["Wave", "to", name, "now."] => Char(name[0])
+    else => panic("that isn't a move")
+  }
+}
+
 // Does what the third hint says until the square is won, and returns the moves as a script.
 fn Game.follow_hints(edit self) -> Text {
   var script = ""
   while not @app.attempt.now.is_won() {
-    letter: Text = match @hint().words().list() {
-      ["Step", "east."] => "r"
-      ["Step", "north."] => "u"
-      ["Step", "south."] => "d"
-      ["Step", "west."] => "l"
-      ["Wait."] => "."
-      ["Wave", "to", name, "now."] => name[..1]
-      else => panic("that isn't a move")
-    }
-
-    @play(letter)
-    script.add(letter)
+    letter = @advised_letter()
+    @play("{letter}")
+    script.push_char(letter)
   }
 
   script
@@ -330,4 +341,123 @@ test "a win with help takes away no star, and isn't told how it could be shorter
   expect game.row(message_row) == "You're across, in 15 steps, with help."
   game.press(escape)
   expect game.screen.contains("★ Good Morning")
+}
+
+test "the longest message in any square fits whole above a hint" {
+  set_time_limit(120s)
+  puzzle = levels.all[each(0..levels.all.size)]
+
+  // Once a chain has ended, the message is one of a few short ones, which are slow to work out.
+  longest = solver.positions(puzzle)
+      .filter(position => position.square.chain?.is_over() != true and not position.square.is_won())
+      .max_by(position => words.narration(position.square).size)
+    else panic("there's always the start")
+  var game = Game(puzzle.title)
+  game.press("?")
+  game.play(longest.script)
+  expect game.message() == words.narration(longest.square).replace("\n", " ")
+  expect game.hint().contains("get across")
+}
+
+// The rules of the ? key, written out plainly. `level` is 1 to 3 for the hint that's up, or 0.
+type Model { level: Int = 0, has_seen_advice: Bool = false }
+
+// Follows a key that took the game from `before` to `now`.
+fn Model.follow(edit self, key: Char, before: App, now: App, chart: Chart) {
+  square = now.attempt.now
+  is_on_foot = before.mode is :walking | :looking(_)
+  if key == '?' and is_on_foot and not square.is_won() {
+    @level = if chart.steps_left(square) is none and @level > 0 { 0 } else { (@level + 1) % 4 }
+    if @level == 2 and square.chain is not none { @level = 3 }
+  }
+
+  if @level == 2 and square.chain is not none { @level = 1 }
+  if square.is_won() or now.mode is :choosing(_) { @level = 0 }
+  is_reopened = before.mode is :choosing(_) and now.mode is :walking and before.attempt.now.is_won()
+  if (key == 'r' and is_on_foot) or is_reopened { self = Model {} }
+}
+
+// The fewest undos that reach a position that can be won, found by making them.
+fn undone(attempt: Attempt, chart: Chart) -> Attempt {
+  var earlier = copy attempt
+  while chart.steps_left(earlier.now) is none { earlier.undo() }
+  earlier
+}
+
+// Checks the hint and the mark on the screen, and notes any advice that's seen.
+fn Model.check(edit self, game: Game, chart: Chart) {
+  (attempt, square) = (game.app.attempt, game.app.attempt.now)
+  if game.app.mode is :choosing(_) { return }
+  if @level == 0
+      or game.message().starts_with("Tip:")
+      or game.app.mode is :looking(_) | :replaying(_) {
+    expect game.hint() == "" and game.marks() == []
+    return
+  }
+
+  left = chart.steps_left(square) else {
+    undos = attempt.past.size - undone(attempt, chart).past.size
+    expect game.hint().starts_with("You can't get across from here. Press b to undo {undos} move")
+    expect game.marks() == []
+    return
+  }
+
+  wave = if @level == 1 { none } else { chart.planned_wave(square) }
+  expect game.marks() == if wave is some(planned) { [planned.place] } else { [] }
+  if @level == 1 {
+    expect game.hint().starts_with("You can still get across, in {left} more step")
+  } else if @level == 2 and wave is some(planned) and planned.steps_away > 0 {
+    expect game.hint().contains(" from the marked place, {planned.steps_away} step")
+  } else {
+    expect helpers.move_for(square.level, game.advised_letter()) == chart.best_move(square)
+  }
+
+  if @level > 1 { @has_seen_advice = true }
+}
+
+// The next key on a shortest way to a win, so that random play gets there too.
+fn helpful_key(app: App, chart: Chart) -> Char {
+  if app.attempt.now.is_won() or chart.steps_left(app.attempt.now) is none { return 'u' }
+  if app.mode is :replaying(_) { return 'v' }
+  match chart.best_move(app.attempt.now) {
+    :wave(id) => if app.mode is :aiming(target) and target != id { '\t' } else { ' ' }
+    move => key_for(move)
+  }
+}
+
+// A chart is slow to make in a test, so each square gets one long run and not many short ones.
+test "under random keys, the hints follow the game and never move anybody" {
+  set_time_limit(120s)
+  id = each(0..levels.all.size)
+  puzzle = levels.all[id]
+  var rng = random.new(u64(id)), game = Game(puzzle.title), model = Model {}, has_star = false
+  (chart, keys) = (Chart(puzzle), "???????bbbwasd.  \tetvur{escape}".char_list())
+  for _ in 0..800 {
+    before = copy game.app
+    is_asked_to_undo = game.hint().contains("Press b")
+    key = if before.mode is :choosing(_) {
+      ' '
+    } else if rng.below(3) > 0 {
+      helpful_key(before, chart)
+    } else {
+      keys[rng.below(keys.size)]
+    }
+
+    game.press("{key}")
+    if key == 'b' and is_asked_to_undo {
+      expect game.app.attempt == undone(before.attempt, chart)
+    } else if key is '?' | 'b' {
+      expect game.app.attempt == before.attempt
+    }
+
+    model.follow(key, before, game.app, chart)
+    model.check(game, chart)
+    square = game.app.attempt.now
+    if square.is_won() and game.app.mode is :walking {
+      expect game.message().contains("with help") == model.has_seen_advice
+      if square.steps == puzzle.par and not model.has_seen_advice { has_star = true }
+    }
+
+    if game.app.mode is :choosing(_) { expect game.screen.contains("★ {puzzle.title}") == has_star }
+  }
 }
