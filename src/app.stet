@@ -39,6 +39,19 @@ pub fn App.new() -> App { App { attempt: Attempt(levels.all[0]) } }
 pub fn App.set_mode(edit self, take mode: Mode) { (@mode, @notice) = (mode, none) }
 
 pub fn App.play(edit self, move: Move) {
+  // A star is for a win in par without help, and none is ever taken away.
+  claim every id: LevelId {
+    @has_star(id)
+      == ((old self).has_star(id)
+        or (id == @level_id
+          and @attempt.now.is_won()
+          and @attempt.now.steps <= @attempt.now.level.par
+          and not old @hints.has_helped))
+  }
+
+  claim if @attempt.now.is_won() { @awards.has(@level_id) }
+  claim @hints.has_helped == old @hints.has_helped
+
   @set_mode(:walking)
   @attempt.play(move)
   @hints.follow(@attempt.now)
@@ -48,12 +61,17 @@ pub fn App.play(edit self, move: Move) {
   }
 }
 
+spec fn App.has_star(self, id: LevelId) -> Bool { @awards.get(id) is some(:star) }
+
 pub fn App.show_tip(edit self) {
   @set_mode(:walking)
   @notice = :tip
 }
 
 pub fn App.ask_for_hint(edit self) {
+  // Asking never moves anybody or costs a step.
+  claim identical(@attempt, old @attempt)
+
   @set_mode(:walking)
   @hints.ask(@attempt.now)
 }
@@ -69,8 +87,22 @@ pub fn App.advice(self) -> Advice? {
 
 // Makes the undos that the hint asks for, if it asks for any.
 pub fn App.back_up(edit self) {
+  // It goes back by just that many moves, is free, and leaves the same hint up.
+  claim match (old self).advice() {
+    some(:undo(moves)) => @attempt.past.size == (old @attempt).past.size - moves
+      and @attempt.now == (old @attempt).moment(@attempt.past.size)
+    else => identical(self, old self)
+  }
+
+  claim identical(@hints, old @hints)
+
   some(:undo(moves)) = @advice() else return
-  for _ in 0..moves { @undo() }
+  for undone in 0..moves {
+    invariant @attempt.past == (old @attempt).past[..(old @attempt).past.size - undone]
+    invariant @attempt.now == (old @attempt).moment(@attempt.past.size)
+
+    @undo()
+  }
 }
 
 pub fn App.open_menu(edit self) {

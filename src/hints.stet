@@ -29,11 +29,16 @@ pub type Hints {
   pub readonly current: Hint? = none,
   pub readonly has_helped: Bool = false,
 }
+  // The second and third hints are never up for free.
+  claim if @current is some(:place | :move) { @has_helped }
 
 pub fn Hints.new() -> Hints { Hints {} }
 
 // Shows the next hint, or puts them away after the last.
 pub fn Hints.ask(edit self, square: Square) {
+  // Only those two count as help.
+  claim @has_helped == (old @has_helped or @current is some(:place | :move))
+
   if @chart is none { @chart = Frozen.of(Chart(square.level)) }
   @current = after(@current, @charted().steps_left(square) is not none, square.chain is not none)
   if @current is some(:place | :move) { @has_helped = true }
@@ -62,6 +67,10 @@ pub fn Hints.restart(edit self) { (@current, @has_helped) = (none, false) }
 
 // Returns none if no hint is up.
 pub fn Hints.advice(self, attempt: Attempt) -> Advice? {
+  claim if result is some(:undo(moves)) {
+    @chart is some(chart) and is_fewest_undos(chart, attempt, moves)
+  }
+
   hint = try @current
   chart = @charted()
   steps = chart.steps_left(attempt.now) else return :undo(undos_needed(chart, attempt))
@@ -69,6 +78,13 @@ pub fn Hints.advice(self, attempt: Attempt) -> Advice? {
     :distance => :distance(steps)
     :place => :place(chart.planned_wave(attempt.now) else panic("a wave replaces this hint"))
     :move => :move(chart.best_move(attempt.now), chart.planned_wave(attempt.now))
+  }
+}
+
+// Whether this many undos reach a position that the chart can win, and no fewer do.
+spec fn is_fewest_undos(chart: Chart, attempt: Attempt, moves: Int) -> Bool {
+  0 <= moves <= attempt.past.size and every undos in 0..=moves {
+    (chart.steps_left(attempt.moment(attempt.past.size - undos)) is not none) == (undos == moves)
   }
 }
 
