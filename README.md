@@ -17,6 +17,8 @@ Build it with `stet build`, and run `tmp/main` in a terminal of at least 80 by 2
 | `.` | Wait for a step. So does Space, once you've waved |
 | `e` | See through each person's eyes in turn |
 | `t` | Show a tip for this square |
+| `?` | Show the next of three hints, or put them away |
+| `b` | Make the undos that a hint asks for |
 | `v` | Replay the chain. Left and Right step through it, and Space pauses |
 | `u` or Backspace, and `r` | Undo a move, and restart the square |
 | Esc, and `q` | Go back or open the menu, and quit |
@@ -33,6 +35,17 @@ cell to each side for every three that it travels, and carries on past the perso
 
 Every square is open from the start, and has a par, which is the fewest steps that it can be crossed
 in. Nothing is saved, so your results last until you quit.
+
+### Hints
+If you're stuck, each press of `?` gives a little more away. A hint stays up as you play, and is
+always about where you are now.
+1. The fewest steps that can still get you across, and how that compares with par.
+2. Whom to wave to, and in how many steps. The place is marked `>  <` on the board.
+3. The next move of a shortest win.
+
+If you can't get across any more, the hint says how many moves to undo, and `b` undoes them. That and
+the first hint are free. Once you've seen the second or third hint's advice, a win earns ✓ and no ★,
+until you restart.
 
 ## What's proved
 These hold in any square, for any moves. They don't rule out a panic.
@@ -62,6 +75,12 @@ These hold in any square, for any moves. They don't rule out a panic.
   ways to be stuck, such as a blocked gate, and just when a goal is met or a square is won.
 - **Bores** collar you just when you're within 45 degrees of straight ahead and a little over three
   cells away, with no tree or wall between. Which way they face is only tested.
+- **Hints.** Asking for one never moves anybody or costs a step. The undos that a hint asks for are
+  the fewest that reach a position which the square's chart says can be won, and `b` makes just those.
+  That the chart is right is only tested, as are the hints' words and which hint is up.
+- **Stars.** A move earns a star just if it wins in par and the attempt hasn't had help, and no move
+  takes one away. While the second or third hint is up, the attempt has had help. The first hint and
+  `b` don't count. That help outlasts an undo or a visit to the menu is only tested.
 
 ## What's checked when the game is built
 People start in different places, with sitters on benches and everybody else on the paving. Walkers
@@ -73,6 +92,12 @@ and sitters start out facing north, east, south or west.
   hopeless. The whole game is then played through its keys.
 - In every position of the ten squares where the chain has ended, you're told to give up just if no
   moves can win, and never told to wait if that would lose.
+- In every position of the ten squares, the chart behind the hints has the fewest steps that can win,
+  or none just if no moves can, and its next move is the first of the best. So following the third
+  hint wins in just the steps that the first gave. Under random keys, the hint and its mark agree with
+  the chart, and the stars with the advice that was seen.
+- In the built game, the first `?` in each square takes under a second. It's the slowest key, since
+  it charts the square.
 - Each square's tip is played out to a win, with the waves that it promises. One that says where or
   when to wave is tried wherever and whenever it fits, with the moves that it gives next. That's all
   but Old Friends'. Matching the tests to a tip's words is done by hand.
@@ -93,6 +118,7 @@ and sitters start out facing north, east, south or west.
 | level, levels | Roles and goals, and the ten squares |
 | square, attempt, replay | One step of the game, its history, and going back over it |
 | outlook | Whether a square can still be won once its chain has ended |
+| chart, hints | The shortest win from every position, and which hint is up and what it advises |
 | app, keys | The state of the interface, and what each key does |
 | view, menu, board, words | The screen |
 | proofs/ | The lemmas behind the claims about sight |
