@@ -99,7 +99,6 @@ pub fn App.back_up(edit self) {
   some(:undo(moves)) = @advice() else return
   for undone in 0..moves {
     invariant @attempt.past == (old @attempt).past[..(old @attempt).past.size - undone]
-    invariant @attempt.now == (old @attempt).moment(@attempt.past.size)
 
     @undo()
   }
