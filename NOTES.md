@@ -1,7 +1,9 @@
 # Notes
 
 ## Open questions about the spec
-None.
+- **What should `?` and `b` do while the tip or the eyes hide a hint?** For now `?` goes on to the
+  next hint, as any press does, which may cost the star. It could bring the hidden one back instead.
+  `b` does nothing there, since nothing on the screen asks for it.
 
 ## Rules that must always hold
 1. Nobody answers a wave that they can't see, or that wasn't aimed their way.
