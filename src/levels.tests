@@ -49,6 +49,7 @@ const walkthroughs: List<Walkthrough> = [
   walkthrough(behind_you, "urrrrrrD.rrrrrr", "YD DY CD"),
   walkthrough(old_friends, "rrrrurrE.rrrrrrd", "GE EG FE EF"),
   walkthrough(two_shy_people, "ddIurruurrrrrrrrrr", "YI IY IJ IK IH"),
+  // Right beside Olga, a wait does as well as the step west, and wins in par.
   walkthrough(the_bench, "rrrL.rrrrrrrrru", "YL LY OL MO OM NO"),
   walkthrough(the_bench, "rrrLlrrrrrrrrrru", "YL LY OL MO OM NO"),
   walkthrough(the_bench, "rrrdLlrrrrrrrrrruu", "YL LY OL MO OM NO"),

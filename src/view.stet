@@ -71,9 +71,8 @@ fn play_screen(app: App, highlight: Highlight, message: Str) {
   )
 
   if advice is some(given) {
-    ui.column(padding: (1, 0), () => ui.label(words.hint(square, given), style: Style {
-      bold: true,
-    }))
+    line = words.hint(square, given)
+    ui.column(padding: (1, 0), () => ui.label(line, style: Style { bold: true }))
   }
 }
 
