@@ -1,9 +1,12 @@
 # Notes
 
 ## Open questions about the spec
-- **What should `?` and `b` do while the tip or the eyes hide a hint?** For now `?` goes on to the
-  next hint, as any press does, which may cost the star. It could bring the hidden one back instead.
-  `b` does nothing there, since nothing on the screen asks for it.
+- **Should a `!` stop me even when its bore turns away during that very step?** For now it doesn't,
+  since nobody would collar me. The hints' way across Two Bores takes such a step, as Cora turns: east
+  six times, south, wave to Eli, south twice, east twice. Refusing it would break rule 10, unless the
+  hints changed, and they were to stay as they are. If every `!` should stop me, the pars can stay,
+  but Two Bores' hints would have me wave from one cell farther north, and the place that its tip
+  names would cost a step over par.
 
 ## Rules that must always hold
 1. Nobody answers a wave that they can't see, or that wasn't aimed their way.
@@ -21,6 +24,8 @@
 11. A hint says that I can't get across just when no moves can win, and `b` never undoes more than it
     has to.
 12. Asking for a hint never moves anybody or costs a step.
+13. A step that's refused changes nothing but the message.
+14. I'm never collared for stepping onto a cell that was already marked `!`.
 
 ## Other rules
 - A person picks the nearest of the waves that they could answer. A nearer wave that's aimed
@@ -42,7 +47,15 @@
 - A sitter who answers gets up, and stays in front of the bench. If somebody is standing there, they
   get up as soon as there's room. Nobody sits down.
 - A bore collars the player within 45 degrees of straight ahead and a little over three cells away,
-  even in the gateway, and even if it's the bore who turned. That ends the attempt.
+  even in the gateway. That ends the attempt. It happens when the bore turns toward them or looks
+  back.
+- A step onto the red ground is refused, like a bump, unless no bore would be watching that cell once
+  the step was made. That goes for a red gateway too, which has no `!`, and for red ground that the
+  eyes hide. Like a bump, it closes the tip or the eyes.
+- The message for a refused step names the bore who's watching the cell now, or the first in the cast
+  if two are. Scenery or a person in that cell makes it a silent bump.
+- That message, like the one that nobody's in sight, lasts until the player moves, bumps into
+  something, undoes, asks for a hint or opens something else. A hint that's up stays up below it.
 - A walker goes up and down one line, and spends a step turning around at anything in the way,
   including the player. After answering, they stand for four steps and then carry on as before.
 - The wave itself takes no time, and nor does bumping into something. Waiting counts as a step.
@@ -61,8 +74,8 @@
 - A tip that names a place to wave from also gives the move after the wave.
 - Once the player is across or collared, `e` and `t` do nothing until they undo or restart.
 - `?` works whenever the player can walk, and when they're collared. So it does nothing while they
-  aim, in the replay or once they're across. Over the tip or the eyes, it closes those and goes on to
-  the next hint.
+  aim, in the replay or once they're across. Over the tip or the eyes, it closes those and brings
+  back the hint that they hid, or shows the first if none was up.
 - Of equally good moves, a hint takes the first of: a wave (to whoever is first in the cast), east,
   north, south, west, wait. The second hint describes the way that the third would lead.
 - Once the player has waved, the second hint is skipped. If it's up when they wave, the first
