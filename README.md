@@ -38,7 +38,7 @@ in. Nothing is saved, so your results last until you quit.
 
 ### Hints
 If you're stuck, each press of `?` gives a little more away. A hint stays up as you play, and is
-always about where you are now.
+always about where you are now. The tip and the eyes hide it, and `?` then brings the same one back.
 1. The fewest steps that can still get you across, and how that compares with par.
 2. Whom to wave to, and in how many steps. The place is marked `>  <` on the board.
 3. The next move of a shortest win.

@@ -68,12 +68,14 @@ pub fn App.show_tip(edit self) {
   @notice = :tip
 }
 
+// Shows the next hint, or brings back the one that the tip or the eyes are hiding.
 pub fn App.ask_for_hint(edit self) {
   // Asking never moves anybody or costs a step.
   claim identical(@attempt, old @attempt)
 
+  is_hidden = @hints.current is not none and @advice() is none
   @set_mode(:walking)
-  @hints.ask(@attempt.now)
+  if not is_hidden { @hints.ask(@attempt.now) }
 }
 
 // What the hint says, if one is showing. The tip, the eyes and the replay hide it.

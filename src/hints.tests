@@ -279,12 +279,42 @@ test "a wave replaces the second hint with the first, and then the second is ski
   expect game.hint() == "Wait."
 }
 
-test "the tip and the eyes hide the mark too, and ? closes them and goes on" {
+test "? closes the tip or the eyes and brings the same hint back, so a glance costs no star" {
   var game = Game("Good Morning")
-  game.press("??" + each("t", "e"))
+  game.press("?")
+  for keys in ["t?", "e?"] {
+    game.press(keys)
+    expect game.message().starts_with("You owe Ada")
+    expect game.hint() == "You can still get across, in 14 more steps. That's par."
+  }
+
+  game.play(in_par)
+  game.press(escape)
+  expect game.screen.contains("★ Good Morning")
+}
+
+test "? over the tip or the eyes shows the first hint if none was up, and brings the mark back" {
+  var game = Game("Good Morning")
+  (first, second) = each(("t", "e"), ("e", "t"))
+  game.press("{first}?")
+  expect game.hint() == "You can still get across, in 14 more steps. That's par."
+  game.press("?{second}")
   expect game.marks() == []
   game.press("?")
-  expect game.hint() == "Step north." and game.message().starts_with("You owe Ada")
+  expect game.hint() == "Wave to Ada from the marked place, 1 step from now."
+  expect game.marks() == [at(0, 3)] and game.message().starts_with("You owe Ada")
+  game.press("?")
+  expect game.hint() == "Step north."
+}
+
+test "? brings back a hidden hint that it would otherwise have put away" {
+  var game = Game("Two Shy People")
+  (script, keys) = each(("", "???"), ("ddIr", "?"))
+  game.play(script)
+  game.press(keys)
+  screen = copy game.screen
+  game.press(each("t?", "e?", "ee?", "et?", "te?"))
+  expect game.screen == screen and game.hint() != ""
 }
 
 test "any hint gives the undos when the square is lost, and is still up after b" {
@@ -366,7 +396,8 @@ type Model { level: Int = 0, has_seen_advice: Bool = false }
 fn Model.follow(edit self, key: Char, before: App, now: App, chart: Chart) {
   square = now.attempt.now
   is_on_foot = before.mode is :walking | :looking(_)
-  if key == '?' and is_on_foot and not square.is_won() {
+  was_hidden = @level > 0 and (before.mode is :looking(_) or before.notice is some(:tip))
+  if key == '?' and is_on_foot and not square.is_won() and not was_hidden {
     @level = if chart.steps_left(square) is none and @level > 0 { 0 } else { (@level + 1) % 4 }
     if @level == 2 and square.chain is not none { @level = 3 }
   }
