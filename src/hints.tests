@@ -1,73 +1,16 @@
 // Tries the hints through the game's keys, and reads them back from a screen of 80 by 24.
 import random
-import extra/term_ui as ui
 import ./app { App }
-import ./board
 import ./grid { Cell }
 import ./helpers { at }
+import ./keyboard { Game, escape, key_for, message_row }
 import ./levels
 import ./solver
-import ./view
 import ./words
-
-const escape = "\x1b"
-const message_row = board.rows + 2
-const hint_row = 22
 
 // A win in Good Morning, and what it's told.
 const in_par = "uArrrrrrrrdrrrr"
 const praise = "You're across, in 14 steps! Nobody could have done it in fewer."
-
-type Game { app: App, session: ui.Session, screen: Text = "" }
-
-// A fresh game, with this square open.
-fn Game.new(title: Str) -> Game {
-  id = levels.all.find_where(puzzle => puzzle.title == title) else panic("no such square")
-  var game = Game { app: App.new(), session: ui.Session.new((80, 24)) }
-  game.press("s".repeat(id) + "\r")
-  game
-}
-
-fn Game.press(edit self, keys: Str) {
-  for key in keys.chars {
-    @session.send_keys("{key}")
-    edit app = @app
-    frame = @session.render((edit provider) => with ui.View = edit provider { view.show(edit app) })
-    @screen = frame.text()
-    expect not @screen.contains("…")  // That's how the widgets show that some text didn't fit.
-  }
-}
-
-table key_for(step: Move) -> Char {
-  :walk(:north) => 'w'
-  :walk(:south) => 's'
-  :walk(:west)  => 'a'
-  :walk(:east)  => 'd'
-  else          => '.'
-}
-
-// Types the keys for a script's moves.
-fn Game.play(edit self, script: Str) {
-  for letter in script.chars {
-    match helpers.move_for(@app.attempt.now.level, letter) {
-      :wave(id) => {
-        expect @app.attempt.now.can_wave_to(id)
-        @press(" ")
-        while @app.mode != :aiming(id) { @press("\t") }
-        @press(" ")
-      }
-      step => @press("{key_for(step)}")
-    }
-  }
-}
-
-fn Game.row(self, row: Size) -> Text { @screen.lines()[row].trim() }
-
-fn Game.hint(self) -> Text { @row(hint_row) }
-
-fn Game.message(self) -> Text {
-  @screen.lines()[message_row..hint_row].join(" ").words().list().join(" ")
-}
 
 fn Game.marks(self) -> List<Cell> {
   helpers.cells_with('<', helpers.pictures(@screen, margin: 1))
