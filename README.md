@@ -26,9 +26,12 @@ Build it with `stet build`, and run `tmp/main` in a terminal of at least 80 by 2
 To cross the first square, press Enter, Up, Space and Space, and then walk to the gate on the right.
 
 You are `@`, and everybody else is an initial with an arrow for the way that they face. `o/` is a
-wave, `:` marks the ground that it covers, and `?` marks whoever is about to answer. Keep off `!`,
-which is where a bore will collar you. A digit counts the steps until a bore looks back or a walker
-moves on.
+wave, `:` marks the ground that it covers, and `?` marks whoever is about to answer. A digit counts the
+steps until a bore looks back or a walker moves on.
+
+The red ground, marked `!`, is where a bore would collar you. It stops you as a wall does, at no cost,
+unless the bore turns away during that very step and leaves it safe. A bore who turns toward you, or
+looks back while you're still in the way, does collar you.
 
 People see everything ahead and to either side, except through trees and walls. A wave spreads by one
 cell to each side for every three that it travels, and carries on past the person it's meant for.

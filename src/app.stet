@@ -21,7 +21,7 @@ pub table Award | symbol: Str {
   star          | "★"
 }
 
-pub type Notice = tip | nobody_in_sight
+pub type Notice = tip | nobody_in_sight | would_collar(Id)
 
 // `notice` is shown in place of the narration until the next key. `awards` has the best that
 // each square has earned.
@@ -38,6 +38,7 @@ pub fn App.new() -> App { App { attempt: Attempt(levels.all[0]) } }
 
 pub fn App.set_mode(edit self, take mode: Mode) { (@mode, @notice) = (mode, none) }
 
+// Makes a move, unless the red ground stops it.
 pub fn App.play(edit self, move: Move) {
   // A star is for a win in par without help, and none is ever taken away.
   claim every id: LevelId {
@@ -53,6 +54,11 @@ pub fn App.play(edit self, move: Move) {
   claim @hints.has_helped == old @hints.has_helped
 
   @set_mode(:walking)
+  if @attempt.now.bore_in_way(move) is some(bore) {
+    @notice = :would_collar(bore)
+    return
+  }
+
   @attempt.play(move)
   @hints.follow(@attempt.now)
   if @attempt.now.is_won() {

@@ -12,6 +12,9 @@ import ./words
 const in_par = "uArrrrrrrrdrrrr"
 const praise = "You're across, in 14 steps! Nobody could have done it in fewer."
 
+// In The Bore, this waits in the lane until Quill looks back.
+const collared_in_the_lane = "rrrrrrSrrdrr..."
+
 fn Game.marks(self) -> List<Cell> {
   helpers.cells_with('<', helpers.pictures(@screen, margin: 1))
 }
@@ -75,21 +78,21 @@ test "in the middle of a chain, a hint says how far to undo, and b goes there" {
 
 test "a player who is collared can ask for a hint" {
   var game = Game("The Bore")
-  game.play("rrrrrrruSrrr")
+  game.play(collared_in_the_lane)
   game.press("?")
   expect game.message().starts_with("Quill has you by the sleeve.")
-  expect game.hint() == "You can't get across from here. Press b to undo 2 moves."
+  expect game.hint() == "You can't get across from here. Press b to undo 3 moves."
   game.press("b")
-  expect game.screen.contains("Steps: 9 ")
-  expect game.hint() == "You can still get across, in 6 more steps. That's 2 over par."
+  expect game.screen.contains("Steps: 11 ")
+  expect game.hint() == "You can still get across, in 2 more steps. That's par."
 }
 
 test "b gives the wave back if it has to, and counts it as a move" {
   var game = Game("Market Day")
-  game.play("rrdrrrurKr")
+  game.play("rrdrrrurKur")
   game.press("?")
   expect game.app.attempt.now.captor() is not none
-  expect game.hint() == "You can't get across from here. Press b to undo 2 moves."
+  expect game.hint() == "You can't get across from here. Press b to undo 3 moves."
   game.press("b")
   expect game.screen.contains("· Wave once")
   expect game.hint() == "You can still get across, in 12 more steps. That's 5 over par."
@@ -153,7 +156,7 @@ test "the bottom row lists ? beside all the other keys" {
   (script, listed) = each(
     ("", "space wave  . wait  e see  t tip  ? hint  u undo"),
     ("rrrrrrS", "space wait  e see  t tip  ? hint  v replay  u undo"),
-    ("rrrrrrruSrrr", "? hint  v replay  u undo"),
+    (collared_in_the_lane, "? hint  v replay  u undo"),
     ("rrrrrrSdrrrrrr", "enter go on  v replay  u undo"),
   )
   game.play(script)
@@ -262,16 +265,21 @@ test "? brings back a hidden hint that it would otherwise have put away" {
 
 test "any hint gives the undos when the square is lost, and is still up after b" {
   var game = Game("The Bore")
-  game.press(each("?", "??", "???"))
   game.play("rrrrrrrdrr")
-  (hint, marks) = (game.hint(), game.marks())
-  game.play("r")
+  game.press("?")
+  first = game.hint()
+  keys = each("", "?", "??")
+  game.press(keys)
+
+  // Only a wave can lose from here, and it replaces the second hint with the first.
+  (hint, marks) = if keys == "?" { (first, List<Cell>()) } else { (game.hint(), game.marks()) }
+  game.play("Q")
   expect game.hint() == "You can't get across from here. Press b to undo 1 move."
   expect game.marks() == []
   game.press("b")
   expect game.hint() == hint and game.marks() == marks
 
-  game.play("r")
+  game.play("Q")
   game.press("?")
   expect game.hint() == ""
   game.press("?u")

@@ -66,6 +66,16 @@ spec fn Square.can_collar(self, id: Id) -> Bool {
   @level.cast[id].role is :bore and sight.is_in_earshot(@level.ground, @people[id], @people[you].at)
 }
 
+// Returns the bore whose red ground stops this move: a step into their earshot that would get the
+// player collared. A bore who turns away during the step doesn't stop it, and the best way across
+// Two Bores depends on that.
+pub fn Square.bore_in_way(self, move: Move) -> Id? {
+  :walk(heading) = move else return none
+  bore = try @bore_near(try @people[you].at.next(heading))
+  var next = copy self
+  if next.play(move) and next.captor() is not none { bore } else { none }
+}
+
 pub fn Square.is_over(self) -> Bool { @is_won() or @captor() is not none }
 
 // Returns whether the chain has ended without doing what some goal needs.

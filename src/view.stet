@@ -50,6 +50,7 @@ fn walking_message(app: App) -> Text {
   match app.notice {
     some(:tip) => "Tip: {app.attempt.now.level.tip}"
     some(:nobody_in_sight) => "There's nobody in sight to wave to from here."
+    some(:would_collar(bore)) => "{words.name(app.attempt.now, bore)} would collar you there."
     none => words.narration(app.attempt.now, app.hints.has_helped)
   }
 }

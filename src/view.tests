@@ -442,9 +442,8 @@ test "in the middle of a chain, the replay says who was about to answer" {
   expect read_replay(edit app) == before_the_answers
 }
 
-test "a player who was collared a step early is told that the bore was about to take the wave" {
-  var app = app_after("The Bore", "rrrrrrruSrrr")
-  expect app.attempt.now.captor() is not none
+test "a player who waits by the red ground is told that the bore was about to take the wave" {
+  var app = app_after("The Bore", "rrrrrrruSrr.")
   told = read_replay(edit app)
   expect told[1].ends_with(". Rosa took it by mistake.")
   expect told[3]
@@ -463,10 +462,15 @@ test "of two waves that were left in the air, the replay says which was about to
 }
 
 test "several people were about to take a wave by mistake" {
-  var app = app_after("Market Day", "rrdrrrurKr")
-  expect app.attempt.now.captor() is not none
+  var app = app_after("Market Day", "rrdrrrurK.")
   expect read_replay(edit app)[1]
     == "Kay's wave was meant for you. Leo and Quill were about to take it by mistake."
+
+  app = app_after("Market Day", "rrdrrrurKur")
+  expect app.attempt.now.captor() is not none
+  expect read_replay(edit app).has(
+    "Jun's wave was meant for Kay, who was about to choose Leo's wave over it. Gil and Hana were about to take it by mistake."
+  )
 }
 
 // Returns whom the replay's words about a wave give as taking it, in the order of the cast.
