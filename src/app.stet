@@ -53,6 +53,17 @@ pub fn App.play(edit self, move: Move) {
   claim if @attempt.now.is_won() { @awards.has(@level_id) }
   claim @hints.has_helped == old @hints.has_helped
 
+  // A step that the red ground stops changes nothing but the message. Any other move is played.
+  claim match (old @attempt).now.bore_in_way(move) {
+    some(bore) => identical(self, App { ..old self, mode: :walking, notice: :would_collar(bore) })
+    none => @attempt.now == (old @attempt).now.after(move) and @notice is none
+  }
+
+  // Nobody is collared for stepping onto ground that was already red.
+  claim if move is :walk(heading) and (old @attempt).now.is_red_toward(heading) {
+    @attempt.now.captor() is none or (old @attempt).now.captor() is not none
+  }
+
   @set_mode(:walking)
   if @attempt.now.bore_in_way(move) is some(bore) {
     @notice = :would_collar(bore)
@@ -78,6 +89,14 @@ pub fn App.show_tip(edit self) {
 pub fn App.ask_for_hint(edit self) {
   // Asking never moves anybody or costs a step.
   claim identical(@attempt, old @attempt)
+
+  // Over the tip or the eyes it shows the same hint, or else the first, so it can't cost a star.
+  claim if (old @mode) is :looking(_) or (old @notice) is some(:tip) {
+    @hints.current == some((old @hints.current) else :distance)
+      and @hints.has_helped == old @hints.has_helped
+  }
+
+  claim @mode is :walking and @notice is none
 
   is_hidden = @hints.current is not none and @advice() is none
   @set_mode(:walking)

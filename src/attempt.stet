@@ -31,7 +31,7 @@ pub fn Attempt.new(level: Level) -> Attempt { Attempt { now: Square(level) } }
 // A move that isn't possible leaves nothing to undo.
 pub fn Attempt.play(edit self, move: Move) {
   // The move is made by the square's own rules, so all that's claimed of those holds in play.
-  claim @now == after((old self).now, move)
+  claim @now == (old self).now.after(move)
 
   // The history is what really happened.
   claim identical(self, old self)
@@ -40,12 +40,6 @@ pub fn Attempt.play(edit self, move: Move) {
 
   before = Frozen.of(@now)
   if @now.play(move) { @past.push(before) }
-}
-
-spec fn after(square: Square, move: Move) -> Square {
-  var next = copy square
-  _ = next.play(move)
-  next
 }
 
 pub fn Attempt.undo(edit self) {

@@ -70,10 +70,35 @@ spec fn Square.can_collar(self, id: Id) -> Bool {
 // player collared. A bore who turns away during the step doesn't stop it, and the best way across
 // Two Bores depends on that.
 pub fn Square.bore_in_way(self, move: Move) -> Id? {
+  // It's just the steps onto open red ground that would end with the player collared.
+  claim (result is not none)
+    == (move is :walk(heading)
+      and not @is_over()
+      and @has_room(you, heading)
+      and @is_red_toward(heading)
+      and @after(move).captor() is not none)
+
+  // The bore is one who is watching that cell.
+  claim if result is some(id) {
+    move is :walk(heading)
+      and @people[you].at.next(heading) is some(to)
+      and id < @people.size
+      and @is_watching(id, to)
+  }
+
   :walk(heading) = move else return none
   bore = try @bore_near(try @people[you].at.next(heading))
   var next = copy self
   if next.play(move) and next.captor() is not none { bore } else { none }
+}
+
+// Whether some bore is watching the cell next to the player.
+pub spec fn Square.is_red_toward(self, heading: Heading) -> Bool {
+  @people[you].at.next(heading) is some(to) and any id in 0..@people.size { @is_watching(id, to) }
+}
+
+spec fn Square.is_watching(self, id: Id, cell: Cell) -> Bool {
+  @level.cast[id].role is :bore and sight.is_in_earshot(@level.ground, @people[id], cell)
 }
 
 pub fn Square.is_over(self) -> Bool { @is_won() or @captor() is not none }
@@ -245,6 +270,13 @@ pub fn Square.play(edit self, move: Move) -> Bool {
   @achieved = @level.goals.filter(goal => @achieved.has(goal) or @meets(goal))
   @steps += 1
   true
+}
+
+// The square as `play` would leave it.
+pub spec fn Square.after(self, move: Move) -> Square {
+  var next = copy self
+  _ = next.play(move)
+  next
 }
 
 // The number of steps between two cells, for somebody with nothing in the way.
