@@ -1,6 +1,8 @@
 // Walks up to the red ground through the game's keys.
+import random
+import ./grid
 import ./helpers { at }
-import ./keyboard { Game, escape }
+import ./keyboard { Game, escape, key_for, message_row }
 
 const quill_would = "Quill would collar you there."
 const undo_one = "You can't get across from here. Press b to undo 1 move."
@@ -100,4 +102,33 @@ test "the red ground stops a step from the tip or the eyes too, and closes them 
   screen = copy game.screen
   game.press(each("td", "ed"))
   expect game.screen == screen and game.message() == quill_would
+}
+
+test "under random keys, a step onto a drawn ! never collars, and a refusal changes nothing else" (
+  seed: u64,
+) {
+  var rng = random.new(seed)
+  starts = [("The Bore", "rrrrrrr"), ("Two Bores", "rrrrrr"), ("Market Day", "rrdrrrur")]
+  (title, near_a_bore) = starts[rng.below(starts.size)]
+  var game = Game(title)
+  game.play(near_a_bore)
+  game.press(" {"\t".repeat(rng.below(7))} ")
+  for _ in 0..20 {
+    if game.app.attempt.now.is_over() { game.press("u") }
+    (before, screen) = (copy game.app.attempt, copy game.screen)
+    heading = grid.walking_directions[if rng.below(2) == 0 { 1 } else { rng.below(4) }]
+    is_marked = before.now.people[you].at.next(heading) is some(cell)
+      and helpers.cells_with('!', helpers.pictures(screen, margin: 1)).has(cell)
+    game.press("{key_for(:walk(heading))}")
+    is_refused = game.message().ends_with("would collar you there.")
+    if is_marked {
+      expect not game.message().contains("by the sleeve")
+      expect is_refused == (game.app.attempt == before)
+    }
+
+    if is_refused {
+      expect game.app.attempt == before
+      expect game.screen.lines()[..message_row] == screen.lines()[..message_row]
+    }
+  }
 }

@@ -57,7 +57,12 @@ fn check_position(chart: Chart, square: Square, script: Str) {
   }
 
   expect (script, chart.steps_left(square)) == (script, if square.is_won() { 0 } else { best?.0 })
-  if best is some((_, move)) { expect (script, chart.best_move(square)) == (script, move) }
+  if best is some((_, move)) {
+    expect (script, chart.best_move(square)) == (script, move)
+
+    // The chart knows nothing of the red ground's stopping the player, so check that it won't.
+    expect (script, square.bore_in_way(move)) == (script, none)
+  }
 }
 
 test "in every position of every square, the chart has the fewest steps and the first best move" {
