@@ -68,7 +68,8 @@ These hold in any square, for any moves. They don't rule out a panic.
 - **Walking.** In a step, each person moves by at most one cell, never diagonally, and no two change
   places or end up in one place. Nobody is ever in the water, a flower bed, a tree or a wall, and
   nobody is on a bench but a sitter in the seat that they started in. Until the game is over, you go
-  where you ask to if that's open ground with nobody on it. Where the others go is only tested.
+  where you ask to if that's open ground with nobody on it, unless the red ground stops you. Where
+  the others go is only tested.
 - **The replay** has every wave of the attempt once, in order, with whom it was meant for and the
   square as it stood while that wave was in the air. It marks just the waves that are still in the
   air, and whoever was about to answer any other really did so in this attempt. The words and the
@@ -78,9 +79,15 @@ These hold in any square, for any moves. They don't rule out a panic.
   ways to be stuck, such as a blocked gate, and just when a goal is met or a square is won.
 - **Bores** collar you just when you're within 45 degrees of straight ahead and a little over three
   cells away, with no tree or wall between. Which way they face is only tested.
-- **Hints.** Asking for one never moves anybody or costs a step. The undos that a hint asks for are
-  the fewest that reach a position which the square's chart says can be won, and `b` makes just those.
-  That the chart is right is only tested, as are the hints' words and which hint is up.
+- **The red ground.** You're never collared for stepping onto a cell that a bore was already
+  watching. Just the steps onto such a cell that would get you collared are stopped. That changes
+  nothing but the message, though it closes the eyes as a bump does, and the bore that it's about is
+  one who's watching the cell. The message's words, and where `!` is drawn, are only tested.
+- **Hints.** Asking for one never moves anybody or costs a step. Asking over the tip or the eyes closes
+  them, brings back the same hint or else the first, and doesn't count as help. The undos that a hint
+  asks for are the fewest that reach a position which the square's chart says can be won, and `b` makes
+  just those. That the chart is right is only tested, as are the hints' words and which hint is up at
+  other times.
 - **Stars.** A move earns a star just if it wins in par and the attempt hasn't had help, and no move
   takes one away. While the second or third hint is up, the attempt has had help. The first hint and
   `b` don't count. That help outlasts an undo or a visit to the menu is only tested.
@@ -92,13 +99,14 @@ and sitters start out facing north, east, south or west.
 ## What's only tested
 - A search shows that every square can be won, that none can be without waving, and that each par is
   the fewest steps. It plays by the game's own moves, but doesn't take its word that a square is
-  hopeless. The whole game is then played through its keys.
+  hopeless. It also tries the steps that the red ground would stop, which all lose. The whole game is
+  then played through its keys.
 - In every position of the ten squares where the chain has ended, you're told to give up just if no
   moves can win, and never told to wait if that would lose.
 - In every position of the ten squares, the chart behind the hints has the fewest steps that can win,
-  or none just if no moves can, and its next move is the first of the best. So following the third
-  hint wins in just the steps that the first gave. Under random keys, the hint and its mark agree with
-  the chart, and the stars with the advice that was seen.
+  or none just if no moves can, and its next move is the first of the best, which the red ground
+  never stops. So following the third hint wins in just the steps that the first gave. Under random
+  keys, the hint and its mark agree with the chart, and the stars with the advice that was seen.
 - In the built game, the first `?` in each square takes under a second. It's the slowest key, since
   it charts the square.
 - Each square's tip is played out to a win, with the waves that it promises. One that says where or
