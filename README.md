@@ -51,46 +51,47 @@ the first hint are free. Once you've seen the second or third hint's advice, a w
 until you restart.
 
 ## What's proved
-These hold in any square, for any moves. They don't rule out a panic.
-- **Sight and aim.** In each of the eight facings, a person sees just the other cells that aren't
-  behind them and that no tree or wall hides. A cell is hidden if the straight line to it goes through
-  the inside of one, so a line of sight is the same from both ends. A wave is aimed at just the cells
-  within a slope of 1 in 3 of its direction.
-- **Who answers.** After a step or a wait, the waves in the air are just the answers that people chose
-  from where everybody stood before it. Nobody answers a wave that they can't see, or that isn't aimed
-  their way. Whoever could answer one answers the nearest, and in a tie the first in the cast. How
-  they then turn is only tested.
+These hold in any square, for any moves. A move is a step, a wait or your wave.
+
+The proofs don't rule out a panic, and they stop short of the keys and the screen: what each key does,
+the words and the picture are only tested. So are `u`, `r` and the menu, and just when a goal is met or
+an attempt is won or over.
+- **Sight and aim.** A person sees every other cell that isn't behind them or hidden, and no more. A
+  cell is hidden if the straight line to it goes through the inside of a tree or a wall, so it's the
+  same from both ends. A wave covers just the cells within a slope of 1 in 3 of its direction.
+- **Who answers.** Nobody answers a wave that they can't see, or that isn't aimed their way. Whoever
+  could answer one answers the nearest, and in a tie the one from whoever is first in the cast. They
+  choose from where everybody stood before your step or wait, and their answers are the only waves in
+  the air after it. How they then turn is only tested.
 - **Chains end.** Nobody answers the same person twice, and a chain among n people ends within n × n
   steps.
 - **One wave.** You can wave only once. Each step or wait moves the chain on by one round of answers
-  until it's over, and a move that's refused changes nothing. Which keys make a move, and whom you
-  may wave to, are only tested.
+  until it's over, and a move that's refused changes nothing in the square. Whom you may wave to is
+  only tested.
 - **Walking.** In a step, each person moves by at most one cell, never diagonally, and no two change
   places or end up in one place. Nobody is ever in the water, a flower bed, a tree or a wall, and
-  nobody is on a bench but a sitter in the seat that they started in. Until the game is over, you go
+  nobody is on a bench but a sitter in the seat that they started in. Until the attempt is over, you go
   where you ask to if that's open ground with nobody on it, unless the red ground stops you. Where
   the others go is only tested.
 - **The replay** has every wave of the attempt once, in order, with whom it was meant for and the
-  square as it stood while that wave was in the air. It marks just the waves that are still in the
-  air, and whoever was about to answer any other really did so in this attempt. The words and the
-  picture that are made from those are only tested.
-- **Giving up.** A goal stays met. Once the game finds that the chain has ended without doing what a
-  goal needs, no moves can win the square. That it does find this is only tested. So are the other
-  ways to be stuck, such as a blocked gate, and just when a goal is met or a square is won.
-- **Bores** collar you just when you're within 45 degrees of straight ahead and a little over three
-  cells away, with no tree or wall between. Which way they face is only tested.
+  square as it stood at the time. It tells the waves that are still in the air from the earlier ones,
+  and whoever was about to answer an earlier one really did.
+- **Giving up.** A goal stays met. If the game finds that the chain has ended without doing what a
+  goal needs, then no moves can win. That it always notices is only tested, as are the other ways to
+  be stuck, such as a blocked gate.
+- **Bores** collar you just when you're within 45 degrees of straight ahead and at most a little over
+  three cells away, with no tree or wall between. Which way they face is only tested.
 - **The red ground.** You're never collared for stepping onto a cell that a bore was already
-  watching. Just the steps onto such a cell that would get you collared are stopped. That changes
-  nothing but the message, though it closes the eyes as a bump does, and the bore that it's about is
-  one who's watching the cell. The message's words, and where `!` is drawn, are only tested.
-- **Hints.** Asking for one never moves anybody or costs a step. Asking over the tip or the eyes closes
-  them, brings back the same hint or else the first, and doesn't count as help. The undos that a hint
-  asks for are the fewest that reach a position which the square's chart says can be won, and `b` makes
-  just those. That the chart is right is only tested, as are the hints' words and which hint is up at
-  other times.
-- **Stars.** A move earns a star just if it wins in par and the attempt hasn't had help, and no move
-  takes one away. While the second or third hint is up, the attempt has had help. The first hint and
-  `b` don't count. That help outlasts an undo or a visit to the menu is only tested.
+  watching. Such a step is stopped if it would get you collared, and made if it wouldn't. A stopped
+  step changes only the message, which is about a bore who's watching that cell, and closes the eyes.
+- **Hints.** Asking for one never moves anybody or costs a step. Asking while the tip or the eyes are
+  open closes them, brings back the same hint or else the first, and doesn't count as help. That a
+  hint's advice is right is only tested, since it comes from a search of the square that isn't proved.
+  Going by that search, a hint asks for the fewest undos that let you win, and `b` makes just those.
+- **Stars.** A move earns a star just if it wins in par without help, and no move takes one away.
+  Bringing up the second or third hint counts as help, and the first hint and `b` don't. It's only
+  tested that help lasts until you start afresh, and that stars outlast undoing, restarting and
+  changing squares.
 
 ## What's checked when the game is built
 People start in different places, with sitters on benches and everybody else on the paving. Walkers
@@ -103,10 +104,11 @@ and sitters start out facing north, east, south or west.
   then played through its keys.
 - In every position of the ten squares where the chain has ended, you're told to give up just if no
   moves can win, and never told to wait if that would lose.
-- In every position of the ten squares, the chart behind the hints has the fewest steps that can win,
-  or none just if no moves can, and its next move is the first of the best, which the red ground
-  never stops. So following the third hint wins in just the steps that the first gave. Under random
-  keys, the hint and its mark agree with the chart, and the stars with the advice that was seen.
+- The search behind the hints makes a chart of the square. In every position of the ten squares, that
+  has the fewest steps that can win, or none just if no moves can, and its next move is the first of
+  the best, which the red ground never stops. So following the third hint wins in just the steps that
+  the first gave. Under random keys, the right hint is up, its words and mark agree with the chart,
+  and the stars agree with the advice that was seen.
 - In the built game, the first `?` in each square takes under a second. It's the slowest key, since
   it charts the square.
 - Each square's tip is played out to a win, with the waves that it promises. One that says where or
