@@ -33,3 +33,38 @@ person with that initial.
 3. **One slip of the finger drops progress for good.** `q` is next to `w` and `a`, and ends the game at
    once with every star. After `r`, `u` doesn't bring the attempt back, and nor does going back to a
    square after opening another. NOTES.md has these as rules.
+
+## 2027-01-07, a second look (cc6c857)
+**No bug found.** This looked where the review above didn't, and writes moves in the same way. `?` is
+that key.
+
+### What I tried
+- All 249,154 positions that play can reach in the ten squares, up to the first hopeless one on each
+  way, through a caller that isn't committed. None made the narration, the replay's words or a hint's
+  search panic, and the slowest narration took under 3 ms. I read every kind of sentence that the
+  narration and the replay gave.
+- The second hint as a player would use it without the third: from every position before the wave,
+  heading for the mark and waiting there for the count. That always works in nine of the squares.
+- The whole built game in one sitting, and the replay's timer through pausing, reopening and a
+  terminal that's too small, with a chain of more than a page.
+- Ctrl-Z and `fg` during a chain, four signals around the first hint, a terminal that closes, pipes,
+  the mouse, and other terminals' codes for the keys.
+
+### For the owner to decide
+1. **In Passing By, waiting on the second hint's mark can go on forever.** The hint reads "Wave to Walt
+   from the marked place, 6 steps from now." That mark is in the walkers' lane, and standing on it
+   upsets their timing. The count is for a way that steps off the mark and back, which only the third
+   hint tells. NOTES.md allows this, but the player has already given up the star for that advice.
+   - After `ww??dddd..s`, the player is on the mark, with 9 steps to go. As they wait, the count goes
+     8, 7, 6, 5, 6, 5, 10, 9 and round again. It never gets to "now".
+   - After `s??ddddw.w`, they're on the mark, with 6 to go. If they wait six times and wave, they get
+     "You can't get across from here." Here the count does slip on the screen, and ends two steps late.
+
+   Of the 43 positions where the player is on the mark too early, waiting out the count and waving
+   loses in 15, and in 8 the count never ends.
+2. **The Bore's story is from before the red ground stopped you.** It still says that Quill "will collar
+   anybody who steps on the red ground". The ticket said to leave the squares as they are.
+3. **A win's replay is lost by a visit to the menu.** Win, and press Esc and Enter: the square starts
+   afresh, and neither `u` nor `v` brings the win back. The result stays. It's deliberate and tested,
+   but NOTES.md says only that the latest square keeps its attempt.
+4. **Backspace doesn't undo in a terminal that sends it as Ctrl-H.** `u` works there.
