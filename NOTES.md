@@ -1,12 +1,7 @@
 # Notes
 
 ## Open questions about the spec
-- **Should a `!` stop me even when its bore turns away during that very step?** For now it doesn't,
-  since nobody would collar me. The hints' way across Two Bores takes such a step, as Cora turns: east
-  six times, south, wave to Eli, south twice, east twice. Refusing it would break rule 10, unless the
-  hints changed, and they were to stay as they are. If every `!` should stop me, the pars can stay,
-  but Two Bores' hints would have me wave from one cell farther north, and the place that its tip
-  names would cost a step over par.
+None.
 
 ## Rules that must always hold
 1. Nobody answers a wave that they can't see, or that wasn't aimed their way.
@@ -52,6 +47,8 @@
 - A step onto the red ground is refused, like a bump, unless no bore would be watching that cell once
   the step was made. That goes for a red gateway too, which has no `!`, and for red ground that the
   eyes hide. Like a bump, it closes the tip or the eyes.
+- So in any square, a step onto a `!` is made if no bore would be watching that cell afterward. The
+  hints' way across Two Bores takes such a step, as Cora turns.
 - The message for a refused step names the bore who's watching the cell now, or the first in the cast
   if two are. Scenery or a person in that cell makes it a silent bump.
 - That message, like the one that nobody's in sight, lasts until the player moves, bumps into
@@ -66,6 +63,7 @@
   the replay says who "was about to" take it, or to choose another over it.
 - Only the latest square keeps its attempt. Opening another square drops it without asking, as `r`
   does, and `q` drops all results without asking.
+- Opening a square that the player has just won starts it afresh, and its replay is gone.
 - A star, and "Nobody could have done it in fewer.", are only for a win in par without help. A win is
   "with help" if the second or third hint's advice has been seen since the attempt began. Undoing or
   visiting the menu doesn't clear that, and restarting does. It never takes away an earlier star.
