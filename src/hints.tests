@@ -213,6 +213,37 @@ test "once a moment has been missed, the hints find another wave" {
   expect game.marks() == [at(4, 3)]
 }
 
+test "on a mark in the walkers' line, the second hint leads off it and back in time to wave" {
+  var game = Game("Passing By")
+  game.press("ww??dddd..s")
+  expect game.marks() == [game.app.attempt.now.people[0].at]
+  expect game.hint() == "Wave to Walt from the marked place, 9 steps from now. First, step north."
+  game.press("....")
+  for (steps, way, key) in [
+    (5, "north", "w"),
+    (4, "west", "a"),
+    (3, "south", "s"),
+    (2, "east", "d"),
+  ] {
+    expect game.hint()
+      == "Wave to Walt from the marked place, {steps} steps from now. First, step {way}."
+    game.press(key)
+  }
+
+  expect game.hint() == "Wave to Walt from the marked place, 1 step from now. First, wait."
+  game.press(".")
+  expect game.hint() == "Wave to Walt now."
+  game.play("W")
+  expect game.hint() == "You can still get across, in 10 more steps. That's 13 over par."
+}
+
+test "the second hint gives a move where waiting out its count would lose" {
+  var game = Game("Passing By")
+  game.press("s??ddddw.w")
+  expect game.hint()
+    .starts_with("Wave to Walt from the marked place, 6 steps from now. First, step")
+}
+
 test "a wave replaces the second hint with the first, and then the second is skipped" {
   var game = Game("Old Friends")
   game.press("??")
