@@ -21,6 +21,8 @@ None.
 12. Asking for a hint never moves anybody or costs a step.
 13. A step that's refused changes nothing but the message.
 14. I'm never collared for stepping onto a cell that was already marked `!`.
+15. If I'm on the mark and the second hint gives no move, I can wait out its count, wave as it says,
+    and still win in the steps that the first hint gave.
 
 ## Other rules
 - A person picks the nearest of the waves that they could answer. A nearer wave that's aimed

@@ -4,6 +4,7 @@ import ./app { App }
 import ./grid { Cell }
 import ./helpers { at }
 import ./keyboard { Game, escape, key_for, message_row }
+import ./level { Level }
 import ./levels
 import ./solver
 import ./words
@@ -369,6 +370,44 @@ test "the longest message in any square fits whole above a hint" {
   game.play(longest.script)
   expect game.message() == words.narration(longest.square).replace("\n", " ")
   expect game.hint().contains("get across")
+}
+
+// The words of the hint that's this many presses of ? along, for a player who has made these moves.
+fn words_after(first: Hints, presses: Size, attempt: Attempt) -> Text {
+  var hints = copy first
+  for _ in 1..presses { hints.ask(attempt.now) }
+  words.hint(attempt.now, hints.advice(attempt) else panic("no hint is up"))
+}
+
+fn attempt_after(puzzle: Level, script: Str) -> Attempt {
+  var attempt = Attempt(puzzle)
+  for letter in script.chars { attempt.play(helpers.move_for(puzzle, letter)) }
+  attempt
+}
+
+test "on any mark, a second hint that gives no move can be waited out, and costs no extra step" {
+  set_time_limit(120s)
+  puzzle = levels.all[each(0..levels.all.size)]
+  var first = Hints(), tried = 0
+  first.ask(Square(puzzle))
+  chart = first.charted()
+  for solver.Position { square, script, .. } in solver.positions(puzzle, may_wave: false) {
+    left = chart.steps_left(square) else continue
+    if chart.planned_wave(square)?.place != square.people[0].at { continue }
+    told = words_after(first, 2, attempt_after(puzzle, script))
+    (name, count) = match told.words().list() {
+      ["Wave", "to", whom, "now."] => (whom, 0)
+      ["Wave", "to", whom, "from", "the", "marked", "place,", steps, _, "from", "now."] =>
+        (whom, steps.to_int() else panic("no count"))
+      else => continue
+    }
+
+    waved = helpers.after(puzzle, "{script}{".".repeat(count)}{name[..1]}")
+    expect (script, told, chart.steps_left(waved)) == (script, told, some(left - count))
+    tried += 1
+  }
+
+  expect tried > 0
 }
 
 // The rules of the ? key, written out plainly. `level` is 1 to 3 for the hint that's up, or 0.
