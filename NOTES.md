@@ -78,6 +78,9 @@ None.
   back the hint that they hid, or shows the first if none was up.
 - Of equally good moves, a hint takes the first of: a wave (to whoever is first in the cast), east,
   north, south, west, wait. The second hint describes the way that the third would lead.
+- The second hint also gives the third's move, as in "First, step north.", whenever its mark is on the
+  line that a walker goes up and down and it isn't yet time to wave. That's so wherever the player
+  stands.
 - Once the player has waved, the second hint is skipped. If it's up when they wave, the first
   replaces it, and stays even if the wave is undone.
 - The mark shows with the second and third hints until the wave, even on the player's own cell. It

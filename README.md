@@ -43,7 +43,8 @@ in. Nothing is saved, so your results last until you quit.
 If you're stuck, each press of `?` gives a little more away. A hint stays up as you play, and is
 always about where you are now. The tip and the eyes hide it, and `?` then brings the same one back.
 1. The fewest steps that can still get you across, and how that compares with par.
-2. Whom to wave to, and in how many steps. The place is marked `>  <` on the board.
+2. Whom to wave to, and in how many steps. The place is marked `>  <` on the board. If it's in a
+   walker's way, where waiting can upset their timing, the hint gives your next move too.
 3. The next move of a shortest win.
 
 If you can't get across any more, the hint says how many moves to undo, and `b` undoes them. That and
@@ -109,6 +110,9 @@ and sitters start out facing north, east, south or west.
   the best, which the red ground never stops. So following the third hint wins in just the steps that
   the first gave. Under random keys, the right hint is up, its words and mark agree with the chart,
   and the stars agree with the advice that was seen.
+- In every position before the wave, the second hint gives a move just if its mark is on a walker's
+  line and it isn't time to wave. If you're on the mark and it gives none, you can wait out its count,
+  wave, and win in the steps that the first hint gave.
 - In the built game, the first `?` in each square takes under a second. It's the slowest key, since
   it charts the square.
 - Each square's tip is played out to a win, with the waves that it promises. One that says where or

@@ -10,14 +10,14 @@ pub type Hint = distance | place | move
 pub type Advice =
   | undo(moves: Size)  // No moves can win, and it takes this many undos to mend that.
   | distance(steps: Size)
-  | place(PlannedWave)
+  | place(PlannedWave, first: Move?)
   | move(Move, PlannedWave?)
 
 // The cell to mark on the board.
 pub fn Advice.mark(self) -> Cell? {
   match self {
     :undo(_) | :distance(_) => none
-    :place(wave) => wave.place
+    :place(wave, _) => wave.place
     :move(_, wave) => wave?.place
   }
 }
@@ -76,9 +76,16 @@ pub fn Hints.advice(self, attempt: Attempt) -> Advice? {
   steps = chart.steps_left(attempt.now) else return :undo(undos_needed(chart, attempt))
   match hint {
     :distance => :distance(steps)
-    :place => :place(chart.planned_wave(attempt.now) else panic("a wave replaces this hint"))
+    :place => place_advice(chart, attempt.now)
     :move => :move(chart.best_move(attempt.now), chart.planned_wave(attempt.now))
   }
+}
+
+// Waiting in a walker's way upsets their timing, so a mark there comes with the next move.
+fn place_advice(chart: Chart, square: Square) -> Advice {
+  wave = chart.planned_wave(square) else panic("a wave replaces this hint")
+  needs_move = wave.steps_away > 0 and square.level.is_on_walkers_line(wave.place)
+  :place(wave, if needs_move { chart.best_move(square) } else { none })
 }
 
 // Whether this many undos reach a position that the chart can win, and no fewer do.

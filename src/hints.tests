@@ -210,8 +210,16 @@ test "once a moment has been missed, the hints find another wave" {
   game.press(".?")
   expect game.hint() == "You can still get across, in 19 more steps. That's 5 over par."
   game.press("?")
-  expect game.hint() == "Wave to Walt from the marked place, 9 steps from now."
+  expect game.hint() == "Wave to Walt from the marked place, 9 steps from now. First, step east."
   expect game.marks() == [at(4, 3)]
+  game.press("?")
+  expect game.hint() == "Step east."
+}
+
+test "the second hint gives no move for a mark that's off the walkers' line" {
+  var game = Game("Passing By")
+  game.press("??")
+  expect game.hint() == "Wave to Walt from the marked place, 2 steps from now."
 }
 
 test "on a mark in the walkers' line, the second hint leads off it and back in time to wave" {
@@ -408,6 +416,32 @@ test "on any mark, a second hint that gives no move can be waited out, and costs
   }
 
   expect tried > 0
+}
+
+test "wherever the player is, the second hint adds the third's move just for a mark in a walker's line" {
+  set_time_limit(120s)
+  puzzle = levels.all[each(0..levels.all.size)]
+  var first = Hints()
+  first.ask(Square(puzzle))
+  for solver.Position { square, script, .. } in solver.positions(puzzle, may_wave: false) {
+    if square.is_over() { continue }
+    wave = first.charted().planned_wave(square) else panic("there's no plan after {script}")
+    attempt = attempt_after(puzzle, script)
+    (second, third) = (words_after(first, 2, attempt), words_after(first, 3, attempt))
+
+    // Abe and Zoe have this column. Nobody can get onto Tom's row.
+    is_in_line = puzzle.title == "Passing By" and wave.place.x == 4
+    ending = if wave.steps_away == 0 {
+      third
+    } else if is_in_line {
+      " from now. First, {third.lower_ascii()}"
+    } else {
+      " from now."
+    }
+
+    expect "{script}: {second}".ends_with(ending)
+    expect second.size <= 78  // It has one row, inside the margins.
+  }
 }
 
 // The rules of the ? key, written out plainly. `level` is 1 to 3 for the hint that's up, or 0.

@@ -76,6 +76,22 @@ pub fn Level.new(
   Level { title, story, tip, par, ground, cast, start, goals: goals_for(cast) }
 }
 
+// Whether some walker goes up and down the line that this cell is on. A line ends at the scenery.
+pub fn Level.is_on_walkers_line(self, cell: Cell) -> Bool {
+  for id, character in @cast {
+    if character.role is not :walker | :postman { continue }
+    for way in [character.facing, character.facing.opposite()] {
+      var next: Cell? = @start[id].at
+      while next is some(at) and @ground.tile(at).is_walkable {
+        if at == cell { return true }
+        next = at.next(way)
+      }
+    }
+  }
+
+  false
+}
+
 // The goals follow from who is in the square.
 fn goals_for(cast: [Character]) -> List<Goal> {
   var goals = List<Goal>()

@@ -55,8 +55,12 @@ pub fn hint(square: Square, given: Advice) -> Text {
       verdict = if over > 0 { "{over} over par" } else { "par" }
       "You can still get across, in {counted(steps, "more step")}. That's {verdict}."
     }
-    :place(wave) if wave.steps_away > 0 => "Wave to {name(square, wave.target)} from the marked place, {counted(wave.steps_away, "step")} from now."
-    :place(wave) => instruction(square, :wave(wave.target))
+    :place(wave, first) if wave.steps_away > 0 => {
+      plan = "Wave to {name(square, wave.target)} from the marked place, {counted(wave.steps_away, "step")} from now."
+      move = first else return plan
+      "{plan} First, {instruction(square, move).lower_ascii()}"
+    }
+    :place(wave, _) => instruction(square, :wave(wave.target))
     :move(move, _) => instruction(square, move)
   }
 }
