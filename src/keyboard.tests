@@ -54,6 +54,8 @@ pub fn Game.play(edit self, script: Str) {
   }
 }
 
+pub fn Game.has_quit(self) -> Bool { @session.has_quit() }
+
 pub fn Game.row(self, row: Size) -> Text { @screen.lines()[row].trim() }
 
 pub fn Game.hint(self) -> Text { @row(hint_row) }
