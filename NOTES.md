@@ -23,6 +23,8 @@ None.
 14. I'm never collared for stepping onto a cell that was already marked `!`.
 15. If I'm on the mark and the second hint gives no move, I can wait out its count, wave as it says,
     and still win in the steps that the first hint gave.
+16. While I have a ✓ or a ★ and the game is on the screen, `q` alone never ends it, and declining to
+    quit changes nothing.
 
 ## Other rules
 - A person picks the nearest of the waves that they could answer. A nearer wave that's aimed

@@ -24,11 +24,20 @@ pub fn Game.new(title: Str) -> Game {
 pub fn Game.press(edit self, keys: Str) {
   for key in keys.chars {
     @session.send_keys("{key}")
-    edit app = @app
-    frame = @session.render((edit provider) => with ui.View = edit provider { view.show(edit app) })
-    @screen = frame.text()
-    expect not @screen.contains("…")  // That's how the widgets show that some text didn't fit.
+    @draw()
   }
+}
+
+pub fn Game.let_pass(edit self, time: Duration) {
+  @session.advance(time)
+  @draw()
+}
+
+fn Game.draw(edit self) {
+  edit app = @app
+  frame = @session.render((edit provider) => with ui.View = edit provider { view.show(edit app) })
+  @screen = frame.text()
+  expect not @screen.contains("…")  // That's how the widgets show that some text didn't fit.
 }
 
 pub table key_for(step: Move) -> Char {

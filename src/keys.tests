@@ -1,4 +1,5 @@
 // Tries the keys that work all over the game.
+import random
 import ./keyboard { Game, escape }
 
 const question = "Nothing is saved. Quit? Press y or n."
@@ -38,4 +39,32 @@ test "before any square is crossed, q quits at once" {
   game.play("uArrr")
   game.press("q")
   expect game.has_quit()
+}
+
+// Every key but those that quit or answer the question, with the commonest ones more than once.
+const playing_keys = "wasdddhjkl.    \t\retv?bur\x7f"
+
+fn any_of(edit rng: random.Rng, keys: Str) -> Text { "{Char(keys[rng.below(keys.size)])}" }
+
+test "with a ✓ or a ★, q alone never ends the game, and declining changes nothing" (seed: u64) {
+  var rng = random.new(seed), game = Game("Good Morning")
+  game.play(".".repeat(rng.below(2)) + in_par)
+
+  // These lead to the win, the replay, the menu, a hint, the aim, the eyes and the tip.
+  starts = ["", "v", escape, "\r??", "\r? \t", "\r?e", "\r?t"]
+  game.press(starts[rng.below(starts.size)])
+  for _ in 0..12 {
+    (app, screen) = (copy game.app, copy game.screen)
+    game.press("q")
+    expect not game.has_quit() and game.screen.contains(question)
+    asking = copy game.screen
+    game.press(any_of(edit rng, "{playing_keys}qqqYN"))
+    game.let_pass(3s)  // That's long enough for the replay to move on.
+    expect not game.has_quit() and game.screen == asking
+    game.press(any_of(edit rng, "n{escape}"))
+    expect not game.has_quit() and game.app == app and game.screen == screen
+
+    game.press(any_of(edit rng, "{playing_keys}{escape}{escape}yn"))
+    expect not game.has_quit()
+  }
 }
