@@ -66,8 +66,13 @@ None.
 - For a wave that's still in the air at the attempt's latest moment, even if the attempt has ended,
   the replay says who "was about to" take it, or to choose another over it.
 - Only the latest square keeps its attempt. Opening another square drops it without asking, as `r`
-  does, and `q` drops all results without asking.
+  does.
 - Opening a square that the player has just won starts it afresh, and its replay is gone.
+- Once any square has been crossed, `q` asks "Nothing is saved. Quit? Press y or n.", on every screen.
+  `y` quits, and `n` or Esc goes back to the same hint, tip, aim, eyes or wave of the replay. Meanwhile
+  the replay waits, and other keys do nothing, `q` among them. Ctrl-C always quits, and Ctrl-Z suspends.
+- In a terminal that's too small to play in, `q` quits at once. A question that was up is hidden, and
+  can't be answered until there's room again.
 - A star, and "Nobody could have done it in fewer.", are only for a win in par without help. A win is
   "with help" if the second or third hint's advice has been seen since the attempt began. Undoing or
   visiting the menu doesn't clear that, and restarting does. It never takes away an earlier star.

@@ -21,7 +21,7 @@ Build it with `stet build`, and run `tmp/main` in a terminal of at least 80 by 2
 | `b` | Make the undos that a hint asks for |
 | `v` | Replay the chain. Left and Right step through it, and Space pauses |
 | `u` or Backspace, and `r` | Undo a move, and restart the square |
-| Esc, and `q` | Go back or open the menu, and quit |
+| Esc, and `q` | Go back or open the menu, and quit. Once you've crossed a square, `q` asks first |
 
 To cross the first square, press Enter, Up, Space and Space, and then walk to the gate on the right.
 
@@ -124,6 +124,8 @@ and sitters start out facing north, east, south or west.
   in play, while aiming or looking, and in the replay.
 - Under random keys, the replay says that somebody took a wave just if they answered it, and "was
   about to" only of a wave that's still in the air.
+- Under random keys, once you've crossed a square, `q` alone never ends the game, and declining to
+  quit changes nothing.
 - The goals, the bores, the walkers, undo, the narration, the replay's words and keys, and the rest of
   the screen, by examples and by random play.
 

@@ -24,7 +24,7 @@ pub table Award | symbol: Str {
 pub type Notice = tip | nobody_in_sight | would_collar(Id)
 
 // `notice` is shown in place of the narration until the next key. `awards` has the best that
-// each square has earned.
+// each square has earned. While `is_asking_to_quit`, all the rest waits as it is.
 pub type App {
   pub readonly level_id: LevelId = 0,
   pub readonly awards: Map<LevelId, Award> = Map(),
@@ -32,6 +32,7 @@ pub type App {
   pub readonly mode: Mode = :choosing(0),
   pub readonly notice: Notice? = none,
   pub readonly hints: Hints = Hints(),
+  pub is_asking_to_quit: Bool = false,
 }
 
 pub fn App.new() -> App { App { attempt: Attempt(levels.all[0]) } }

@@ -33,6 +33,11 @@ pub fn Game.let_pass(edit self, time: Duration) {
   @draw()
 }
 
+pub fn Game.resize(edit self, columns: Int, rows: Int) {
+  @session.resize((columns, rows))
+  @draw()
+}
+
 fn Game.draw(edit self) {
   edit app = @app
   frame = @session.render((edit provider) => with ui.View = edit provider { view.show(edit app) })

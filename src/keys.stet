@@ -8,6 +8,7 @@ import ./person { Id }
 // How long the replay shows each wave.
 const scene_time = 2500ms
 
+// The keys of a game that's on the screen, and isn't asking whether to quit.
 pub fn handle(edit app: App) {
   match app.mode {
     :choosing(id) => handle_menu(edit app, id)
@@ -18,10 +19,21 @@ pub fn handle(edit app: App) {
 
   // The hint that asks for this key says so, which leaves room on the bottom row.
   if is_typed("b") { app.back_up() }
+  if ui.is_pressed(:char('q'), help: "quit") {
+    if app.awards.is_empty() { ui.quit() } else { app.is_asking_to_quit = true }
+  }
 }
 
-pub fn handle_quit() {
-  if ui.is_pressed(:char('q'), help: "quit") { ui.quit() }
+pub fn handle_question(edit app: App) {
+  if ui.is_pressed(:char('y'), help: "quit") { ui.quit() }
+  if ui.is_pressed(:char('n'), help: "stay") or ui.is_pressed(:escape) {
+    app.is_asking_to_quit = false
+  }
+}
+
+// A player who can't see the square shouldn't be able to move in it, and couldn't read a question.
+pub fn handle_too_small() {
+  if is_typed("q") { ui.quit() }
 }
 
 fn handle_menu(edit app: App, id: LevelId) {

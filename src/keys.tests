@@ -68,3 +68,40 @@ test "with a ✓ or a ★, q alone never ends the game, and declining changes no
     expect not game.has_quit()
   }
 }
+
+test "q asks even if the only win has been undone or restarted" {
+  var game = Game("Good Morning")
+  game.play(in_par)
+  game.press(each("uq", "rq"))
+  expect not game.has_quit() and game.screen.contains(question)
+  expect game.row(23) == "y quit  n stay"
+}
+
+test "the replay waits while the game asks, and then plays on" {
+  var game = Game("Good Morning")
+  game.play(in_par)
+  game.press("v")
+  game.let_pass(2500ms)
+  game.press("q")
+  game.let_pass(10s)
+  game.press("n")
+  expect game.screen.contains("Wave 2 of 3")
+  game.let_pass(2500ms)
+  expect game.screen.contains("Wave 3 of 3")
+}
+
+test "in a terminal that's too small, q quits at once, and a hidden question can't be answered" {
+  var game = Game("Good Morning")
+  game.play(in_par)
+  game.press(each("", "q"))
+  screen = copy game.screen
+  game.resize(79, 24)
+  game.press("yn{escape}")
+  expect not game.has_quit() and not game.screen.contains(question)
+  game.resize(80, 24)
+  expect game.screen == screen
+
+  game.resize(80, 23)
+  game.press("q")
+  expect game.has_quit()
+}

@@ -19,9 +19,20 @@ test "q quits, and the terminal is put back" {
   expect Stdout.out.contains("Morning")
 }
 
-test "Ctrl-C isn't a success" {
+const win = "\rw  ddddddddsdddd"
+
+test "after a win, q and y quit, and the terminal is put back" {
   run_as_written()
-  Stdin.after(1s, "\x03")
+  Stdin.after(1s, "{win}q")
+  Stdin.after(2s, "y")
+  expect main() == 0 and Terminal.mode is :normal
+  expect Stdout.out.contains("Nothing is saved. Quit? Press y or n.")
+}
+
+test "Ctrl-C always quits, and isn't a success" {
+  run_as_written()
+  Stdin.after(1s, each("d", win, "{win}q"))
+  Stdin.after(2s, "\x03")
   expect main() == 130
 }
 

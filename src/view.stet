@@ -20,6 +20,7 @@ pub fn show(edit app: App) {
   ui.with_size((columns, rows) => {
     if columns < screen_columns or rows < screen_rows {
       ui.text("Please make the terminal at least {screen_columns} by {screen_rows}.")
+      keys.handle_too_small()
     } else {
       margins = (Size((columns - screen_columns) / 2), Size((rows - screen_rows) / 2))
       ui.column(height: :fill, padding: margins, () => {
@@ -38,12 +39,16 @@ pub fn show(edit app: App) {
         ui.key_help()
       })
 
-      // A player who can't see the square shouldn't be able to move in it.
-      keys.handle(edit app)
+      if app.is_asking_to_quit { quit_question(edit app) } else { keys.handle(edit app) }
     }
   })
+}
 
-  keys.handle_quit()
+fn quit_question(edit app: App) {
+  ui.dialog("quit", "", () => {
+    ui.label("Nothing is saved. Quit? Press y or n.", align: :center)
+    keys.handle_question(edit app)
+  })
 }
 
 fn walking_message(app: App) -> Text {

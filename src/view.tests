@@ -220,10 +220,13 @@ test "any keys in any square leave a screen that fits" (square: u8, choices: Lis
   }
 }
 
-test "a terminal of any size can be drawn on" (columns: u8, rows: u8) {
+test "a terminal of any size can be drawn on, and takes q" (columns: u8, rows: u8) {
   var app = App.new(), session = ui.Session.new((Int(columns), Int(rows)))
   session.send_keys("\r")
   expect render(edit session, edit app).contains("Make Ada wave") == (columns >= 80 and rows >= 24)
+  session.send_keys("q")
+  _ = render(edit session, edit app)
+  expect session.has_quit()
 }
 
 test "the one that a wave would be meant for is in brackets" {

@@ -5,7 +5,7 @@ import settings
 import tasks
 import extra/tui
 
-// Starts the game, has `play` type into it, and quits.
+// Starts the game, and has `play` type into it, ending with the keys that quit.
 pub fn run<E>(play: fn(net.Conn, edit tui.Pane) fails E) {
   program = settings.program("PROGRAM") else panic("PROGRAM isn't set")
   options = exec.Start {
@@ -22,7 +22,6 @@ pub fn run<E>(play: fn(net.Conn, edit tui.Pane) fails E) {
   var screen = tui.Pane.new(80, 24, 0)
   wait_for(terminal, edit screen, "Good Morning")
   play(terminal, edit screen)
-  terminal.add("q".bytes)
 
   // Read to the end, since it can't end while the terminal's buffer is full.
   while tasks.limit_waits(10s, () => terminal.next()) is not none {}

@@ -12,6 +12,7 @@ fn main() {
       wait_for(terminal, edit screen, "in {level.par} more steps. That's par.")
       taken = Clock.monotonic() - start
       if taken > 1s { panic("the first hint in {level.title} took {taken}") }
+      terminal.add("q".bytes)
     })
   }
 }

@@ -12,5 +12,8 @@ fn main() {
 
     // The replay moves on by itself.
     wait_for(terminal, edit screen, "Ada's wave was meant for you")
+    terminal.add("q".bytes)
+    wait_for(terminal, edit screen, "Nothing is saved. Quit? Press y or n.")
+    terminal.add("y".bytes)
   })
 }
