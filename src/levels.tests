@@ -1,5 +1,6 @@
 import ./grid
 import ./helpers { after, at }
+import ./keyboard { Game }
 import ./paths
 import ./person { Person, you }
 import ./sight
@@ -185,6 +186,20 @@ test "The Bore's tip names a place, since its waves come too soon from farther o
   end = after(the_bore, "rrrrrrSrrdrrrr")
   expect end.is_won() and end.steps == 13
   expect the_bore.tip.contains("six steps east of the start")
+}
+
+test "Passing By's tip tells Zoe's two moments at the top apart, since only the second works" {
+  (early, on_time) = ("ru.......", "ru........")
+  (before, turned) =
+    (named(after(passing_by, early), "Zoe"), named(after(passing_by, on_time), "Zoe"))
+  expect before.at.y == 0 and before.facing is :north and is_lost(after(passing_by, "{early}Wu"))
+  expect turned.at == before.at and turned.facing is :south
+  expect passing_by.tip.contains("facing south")
+
+  var game = Game("Passing By")
+  game.play("{on_time}Wu")
+  game.press("?")
+  expect game.hint() == "You can still get across, in 12 more steps. That's 8 over par."
 }
 
 test "Two Shy People's tip gives the only step that can win" {
