@@ -127,7 +127,44 @@ expect all.filter(puzzle => not Recipe.all.any(recipe => recipe.puzzle == puzzle
 // to the search below.
 expect Recipe.all.all(recipe => not recipe.next.is_empty())
 
-// Returns whether the tip's words describe this moment.
+// The words that a tip has for where a walker is.
+table Spot         | words: Str {
+  top_row          | "top"
+  bottom_row       | "bottom"
+  short_of_the_mat | "two steps short of the mat"
+}
+
+fn Spot.has(self, walker: Person, puzzle: Level) -> Bool {
+  match self {
+    :top_row => walker.at.y == 0
+    :bottom_row => walker.at.y == grid.height - 1
+    :short_of_the_mat => walker.at.next(walker.facing)?.next(walker.facing) is some(cell)
+      and puzzle.ground.tile(cell) is :doormat
+  }
+}
+
+// Returns whether the walkers look as the tip says. That's read from the tip itself, from each
+// one's name up to the next one's, so the test can't time a wave by anything that the player isn't
+// told.
+fn is_time_by_tip(square: Square) -> Bool {
+  puzzle = square.level
+  walkers = square.ids().filter(id => puzzle.cast[id].role is :walker | :postman)
+  walkers.all(id => {
+    var said: Text = puzzle.tip.cut_text(puzzle.cast[id].name).1 else return true
+    for other in walkers.filter(other => other != id) {
+      said = Text(said.cut_text(puzzle.cast[other].name).0)
+    }
+
+    walker = square.people[id]
+    ways = grid.walking_directions.filter(
+      way => ["facing", "walking"].any(verb => said.contains("{verb} {way.name}"))
+    )
+    ways.all(way => walker.facing == way)
+      and Spot.all.filter(spot => said.contains(spot.words)).all(spot => spot.has(walker, puzzle))
+  })
+}
+
+// Returns whether the tip's words describe where the player is.
 fn Recipe.fits(self, square: Square) -> Bool {
   player = square.people[you].at
   match self {
@@ -139,23 +176,8 @@ fn Recipe.fits(self, square: Square) -> Bool {
     :ivy => player.y == named(square, "Ivy").at.y and player.x <= grid.width / 3
     :lou => player.x == named(square, "Olga").at.x and player.y > named(square, "Olga").at.y
     :sam => player == at(the_bore.start[you].at.x + 6, the_bore.start[you].at.y)
-    :una => {
-      tom = named(square, "Tom")
-      named(square, "Una").at.next(:south_east) == player
-        and tom.facing is :west
-        and tom.at.next(:west)?.next(:west) is some(cell)
-        and square.level.ground.tile(cell) is :doormat
-    }
-    :walt => {
-      // Left alone, the walkers are back where they started after eight steps.
-      is_undisturbed =
-        square.people[1..] == after(passing_by, ".".repeat(square.steps % 8)).people[1..]
-      zoe = named(square, "Zoe")
-      is_undisturbed
-        and player == at(1, named(square, "Walt").at.y)
-        and zoe.at.y == 0
-        and zoe.facing is :south
-    }
+    :una => named(square, "Una").at.next(:south_east) == player
+    :walt => player == at(1, named(square, "Walt").at.y)
     :eli => player == at(6, 5) or player == at(6, 6)  // On the east bank, below the bridge.
     :leo => player.next(:north) == at(3, 4)           // That's the pillar.
   }
@@ -169,7 +191,7 @@ test "a tip that says where or when to wave works wherever and whenever it fits"
   expect recipe.puzzle.tip.contains(recipe.words) and recipe.puzzle.tip.contains(recipe.next)
 
   scripts = solver.positions(recipe.puzzle, may_wave: false)
-    .filter(position => recipe.fits(position.square))
+    .filter(position => recipe.fits(position.square) and is_time_by_tip(position.square))
     .map(position => position.script + recipe.moves)
   expect not scripts.is_empty()
   expect scripts.filter(script => is_lost(after(recipe.puzzle, script))) == []
