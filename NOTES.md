@@ -78,7 +78,8 @@ None.
   visiting the menu doesn't clear that, and restarting does. It never takes away an earlier star.
 - Each tip fits whole on a screen of 80 by 24. So do the message and the hint together, and the
   bottom row.
-- A tip that names a place to wave from also gives the move after the wave.
+- A tip that names a place to wave from also gives the move after the wave. One that times the wave
+  names just that moment, by what's on the board.
 - Once the player is across or collared, `e` and `t` do nothing until they undo or restart.
 - `?` works whenever the player can walk, and when they're collared. So it does nothing while they
   aim, in the replay or once they're across. Over the tip or the eyes, it closes those and brings

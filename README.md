@@ -117,7 +117,8 @@ and sitters start out facing north, east, south or west.
   it charts the square.
 - Each square's tip is played out to a win, with the waves that it promises. One that says where or
   when to wave is tried wherever and whenever it fits, with the moves that it gives next. That's all
-  but Old Friends'. Matching the tests to a tip's words is done by hand.
+  but Old Friends'. The moment to wave is read from the tip's own words, and the rest is matched to
+  them by hand.
 - Chains in random crowds agree with a plain model that uses angles, and a shy person's way across
   agrees with a plain model of shortest paths.
 - Under random keys, the board's people, arms, `?`, `:`, `+`, `!` and brackets agree with the rules,

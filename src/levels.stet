@@ -169,7 +169,7 @@ const the_post = Level(
 const passing_by = Level(
   title: "Passing By",
   story: "Walt and Xena were at school together, and are looking in opposite directions. Nobody else is standing still long enough to help.",
-  tip: "Keep out of the walkers' way, and stand in Walt's row, one step in from the west edge. Wave to him just as Zoe turns around at the top, and step north. Once he's waving to Zoe, Xena is in line too.",
+  tip: "Keep out of the walkers' way, and stand in Walt's row, one step in from the west edge. Wave to him when Zoe is in the top row, facing south (Z↓), and Abe is in the bottom row. Then step north. Once Walt is waving to Zoe, Xena is in line too.",
   par: 15,
   map: """
     % . . . . . . . . . . . %

@@ -216,7 +216,7 @@ test "Passing By's tip tells Zoe's two moments at the top apart, since only the 
     (named(after(passing_by, early), "Zoe"), named(after(passing_by, on_time), "Zoe"))
   expect before.at.y == 0 and before.facing is :north and is_lost(after(passing_by, "{early}Wu"))
   expect turned.at == before.at and turned.facing is :south
-  expect passing_by.tip.contains("facing south")
+  expect not is_time_by_tip(after(passing_by, early)) and is_time_by_tip(after(passing_by, on_time))
 
   var game = Game("Passing By")
   game.play("{on_time}Wu")
