@@ -41,6 +41,19 @@ test "before any square is crossed, q quits at once" {
   expect game.has_quit()
 }
 
+test "Backspace undoes in a terminal that sends it as Ctrl-H, and a plain h still walks west" {
+  var game = Game("Good Morning")
+  game.press("ddd\x08")
+  expect game.screen.contains("Steps: 2 ")
+  game.press("h")
+  expect game.screen.contains("Steps: 3 ") and game.app.attempt.now.people[0].at.x == 1
+
+  game.press("r")
+  game.play(in_par)
+  game.press("\x08")
+  expect game.screen.contains("Steps: 13 ") and not game.app.attempt.now.is_won()
+}
+
 // Every key but those that quit or answer the question, with the commonest ones more than once.
 const playing_keys = "wasdddhjkl.    \t\retv?bur\x7f"
 
