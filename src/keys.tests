@@ -118,3 +118,17 @@ test "in a terminal that's too small, q quits at once, and a hidden question can
   game.press("q")
   expect game.has_quit()
 }
+
+test "under random keys, the two codes for Backspace do the same on every screen" (seed: u64) {
+  var rng = random.new(seed), with_delete = Game("Good Morning"), with_ctrl_h = Game("Good Morning")
+  start = if rng.below(2) == 0 { in_par } else { "uArr" }
+  with_delete.play(start)
+  with_ctrl_h.play(start)
+  for _ in 0..20 {
+    key = any_of(edit rng, "{playing_keys}{escape}qn\x7f\x7f\x7f\x7f")
+    with_delete.press(key)
+    with_ctrl_h.press(key.replace("\x7f", "\x08"))
+    expect with_ctrl_h.screen == with_delete.screen
+    if with_delete.has_quit() { return }
+  }
+}
