@@ -99,4 +99,5 @@ None.
 - A hint stays up through walking, aiming, waving, waiting and undoing. While the player aims, it's
   about the position before the wave. The tip, the eyes and the replay hide it and its mark.
   Restarting, winning or opening the menu puts it away.
+- Ctrl-H does whatever Backspace does, since some terminals send that.
 - No key takes more than a second, in any square.

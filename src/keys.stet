@@ -53,7 +53,7 @@ fn handle_square(edit app: App) {
     app.start_replay()
   }
 
-  if ui.is_pressed(:char('u'), help: "undo") or ui.is_pressed(:backspace) { app.undo() }
+  if ui.is_pressed(:char('u'), help: "undo") or is_backspace() { app.undo() }
   if ui.is_pressed(:char('r'), help: "reset") { app.restart() }
   if app.mode is :looking(_) {
     if ui.is_pressed(:escape, help: "back") { app.set_mode(:walking) }
@@ -107,6 +107,11 @@ fn pressed_direction() -> Heading? {
   if ui.is_pressed(:left) or is_typed("ah") { return :west }
   if ui.is_pressed(:right) or is_typed("dl") { return :east }
   none
+}
+
+// Some terminals send Backspace as Ctrl-H.
+fn is_backspace() -> Bool {
+  ui.is_pressed(:backspace) or ui.is_pressed(:char('h'), mods: :ctrl)
 }
 
 // Returns true when any of these characters is typed.
