@@ -21,6 +21,15 @@ test "holding east stops at the edge of the red ground, and leaves nothing more 
   expect game.message() == story
 }
 
+test "The Bore's story tells how the red ground works, and is whole above a hint" {
+  var game = Game("The Bore")
+  game.press("?")
+  expect game.message() == game.app.attempt.now.level.story
+  expect game.hint() == "You can still get across, in 13 more steps. That's par."
+  expect not game.message().contains("steps on the red ground")
+  expect game.message().ends_with("He looks back four steps after his last wave.")
+}
+
 test "the message names the bore who's watching that cell" {
   var game = Game("Two Bores")
   story = game.message()
