@@ -3,6 +3,7 @@ import random
 import ./grid
 import ./helpers { at }
 import ./keyboard { Game, escape, key_for, message_row }
+import ./levels
 
 const quill_would = "Quill would collar you there."
 const undo_one = "You can't get across from here. Press b to undo 1 move."
@@ -28,6 +29,25 @@ test "The Bore's story tells how the red ground works, and is whole above a hint
   expect game.hint() == "You can still get across, in 13 more steps. That's par."
   expect not game.message().contains("steps on the red ground")
   expect game.message().ends_with("He looks back four steps after his last wave.")
+}
+
+// What a story or a tip may say about being stopped or collared, with moves in The Bore that put it
+// to the test, and the message that bears it out.
+table Warning | words: Str                                        | script: Str   | outcome: Str {
+  on_stepping | "will collar anybody who steps on the red ground" | "drrrrrrrrrr" | "Quill has you by the sleeve."
+}
+
+test "whatever a story or a tip says about the red ground or being collared really happens" {
+  for puzzle in levels.all {
+    for clause in "{puzzle.story} {puzzle.tip}".split_in(ascii_set(".,")) {
+      if not clause.contains("collar") and not clause.contains("red ground") { continue }
+      warning = Warning.all.first_where(known => clause.contains(known.words))
+        else panic("nothing bears out: {clause}")
+      var game = Game("The Bore")
+      game.play(warning.script)
+      expect game.message().starts_with(warning.outcome)
+    }
+  }
 }
 
 test "the message names the bore who's watching that cell" {
