@@ -76,6 +76,8 @@ None.
 - A star, and "Nobody could have done it in fewer.", are only for a win in par without help. A win is
   "with help" if the second or third hint's advice has been seen since the attempt began. Undoing or
   visiting the menu doesn't clear that, and restarting does. It never takes away an earlier star.
+- The Bore's story says that the player can't pass while Quill is watching, that he collars them if he
+  turns and finds them there, and when he looks back.
 - Each tip fits whole on a screen of 80 by 24. So do the message and the hint together, and the
   bottom row.
 - A tip that names a place to wave from also gives the move after the wave. One that times the wave

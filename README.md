@@ -119,6 +119,7 @@ and sitters start out facing north, east, south or west.
   when to wave is tried wherever and whenever it fits, with the moves that it gives next. That's all
   but Old Friends'. The moment to wave is read from the tip's own words, and the rest is matched to
   them by hand.
+- What a story or a tip says about the red ground or being collared is played out.
 - Chains in random crowds agree with a plain model that uses angles, and a shy person's way across
   agrees with a plain model of shortest paths.
 - Under random keys, the board's people, arms, `?`, `:`, `+`, `!` and brackets agree with the rules,

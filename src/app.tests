@@ -28,13 +28,15 @@ test "The Bore's story tells how the red ground works, and is whole above a hint
   expect game.message() == game.app.attempt.now.level.story
   expect game.hint() == "You can still get across, in 13 more steps. That's par."
   expect not game.message().contains("steps on the red ground")
+  expect Warning.all.all(warning => game.message().contains(warning.words))
   expect game.message().ends_with("He looks back four steps after his last wave.")
 }
 
 // What a story or a tip may say about being stopped or collared, with moves in The Bore that put it
 // to the test, and the message that bears it out.
-table Warning | words: Str                                        | script: Str   | outcome: Str {
-  on_stepping | "will collar anybody who steps on the red ground" | "drrrrrrrrrr" | "Quill has you by the sleeve."
+table Warning | words: Str                                      | script: Str       | outcome: Str {
+  watching    | "can't pass the red ground while he's watching" | "drrrrrrrrrr"     | "Quill would collar you there."
+  turning     | "collar you if he turns and finds you there"    | "rrrrrrSrrdrr..." | "Quill has you by the sleeve."
 }
 
 test "whatever a story or a tip says about the red ground or being collared really happens" {

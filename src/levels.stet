@@ -124,7 +124,7 @@ const the_bench = Level(
 
 const the_bore = Level(
   title: "The Bore",
-  story: "Quill is watching the lane to the gate, and will collar anybody who steps on the red ground. Turn his head and slip past. He looks back four steps after his last wave.",
+  story: "Quill is watching the lane to the gate. You can't pass the red ground while he's watching, and he'll collar you if he turns and finds you there. Turn his head and slip past. He looks back four steps after his last wave.",
   tip: "Wave to Sam from six steps east of the start, due north of Rosa, and the answer will catch her. Step south, then go straight east to the gate without stopping. Sam's wave to Rosa is the one that Quill will take.",
   par: 13,
   map: """
