@@ -2,14 +2,14 @@
 import random
 import ./grid
 import ./helpers { at }
-import ./keyboard { Game, escape, key_for, message_row }
+import ./keyboard { Game, escape, message_row }
 import ./levels
 
 const quill_would = "Quill would collar you there."
 const undo_one = "You can't get across from here. Press b to undo 1 move."
 
 // In The Bore, this stops just south of Quill, with the red ground to the east.
-const to_the_edge = "drrrrrrrrr"
+const to_the_edge = "sddddddddd"
 
 test "holding east stops at the edge of the red ground, and leaves nothing more to undo" {
   var game = Game("The Bore")
@@ -35,8 +35,8 @@ test "The Bore's story tells how the red ground works, and is whole above a hint
 // What a story or a tip may say about being stopped or collared, with moves in The Bore that put it
 // to the test, and the message that bears it out.
 table Warning | words: Str                                      | script: Str       | outcome: Str {
-  watching    | "can't pass the red ground while he's watching" | "drrrrrrrrrr"     | "Quill would collar you there."
-  turning     | "collar you if he turns and finds you there"    | "rrrrrrSrrdrr..." | "Quill has you by the sleeve."
+  watching    | "can't pass the red ground while he's watching" | "sdddddddddd"     | "Quill would collar you there."
+  turning     | "collar you if he turns and finds you there"    | "ddddddSddsdd..." | "Quill has you by the sleeve."
 }
 
 test "whatever a story or a tip says about the red ground or being collared really happens" {
@@ -55,17 +55,17 @@ test "whatever a story or a tip says about the red ground or being collared real
 test "the message names the bore who's watching that cell" {
   var game = Game("Two Bores")
   story = game.message()
-  game.play("rrru")
+  game.play("dddw")
   expect game.message() == "Basil would collar you there." and game.screen.contains("Steps: 3 ")
-  game.play("rrr")
+  game.play("ddd")
   expect game.message() == story
-  game.play("r")
+  game.play("d")
   expect game.message() == "Cora would collar you there." and game.screen.contains("Steps: 6 ")
 }
 
 test "a refused step leaves the chain as it is" {
   var game = Game("Market Day")
-  game.play("rrdrrrurKr")
+  game.play("ddsdddwdKd")
   expect game.message() == quill_would and game.screen.contains("Steps: 8 ")
   expect helpers.cells_with('?', helpers.pictures(game.screen, margin: 1)).has(at(3, 3))  // Kay
   game.press("v")
@@ -77,7 +77,7 @@ test "a refused step leaves the chain as it is" {
 test "a hint stays up below the message, and b works" {
   var game = Game("The Bore")
   game.press("?")
-  game.play("rrrrrrruSrrr")
+  game.play("dddddddwSddd")
   expect game.screen.contains("Steps: 10 ")
   expect game.message() == quill_would and game.hint() == undo_one
   game.press("b")
@@ -87,36 +87,36 @@ test "a hint stays up below the message, and b works" {
 
 test "a bore who turns toward the player still collars them" {
   var game = Game("Two Bores")
-  game.play("rrrB.")
+  game.play("dddB.")
   expect game.message().starts_with("Basil has you by the sleeve.")
 }
 
 test "the lane is open while the bore is distracted, and he collars whoever dawdles in it" {
   var game = Game("The Bore")
-  game.play("rrrrrrSrrdrrrr")
+  game.play("ddddddSddsdddd")
   expect game.message().starts_with("You're across, in 13 steps!")
   game.press(escape)
   expect game.screen.contains("★ The Bore")
 
   game.press("\r")
-  game.play("rrrrrrSrrdrr...")
+  game.play("ddddddSddsdd...")
   expect game.message().starts_with("Quill has you by the sleeve.")
 }
 
 test "a step onto a ! is made if its bore turns away meanwhile, as Two Bores' hints need" {
   var game = Game("Two Bores")
   game.press("???")
-  game.play("rrrrrrdEddr")
+  game.play("ddddddsEssd")
   expect helpers.cells_with('!', helpers.pictures(game.screen, margin: 1)).has(at(8, 7))
   expect game.hint() == "Step east."
-  game.play("rrurrr")
+  game.play("ddwddd")
   expect game.message().starts_with("You're across, in 16 steps")
 }
 
 test "the message goes with the next move, bump, undo or anything that's opened" {
   var plain = Game("The Bore"), refused = Game("The Bore")
   plain.play(to_the_edge)
-  refused.play(to_the_edge + "r")
+  refused.play(to_the_edge + "d")
   expect refused.message() == quill_would
 
   // Quill is to the north, and the water to the south.
@@ -129,7 +129,7 @@ test "the message goes with the next move, bump, undo or anything that's opened"
 test "the red ground stops a step from the tip or the eyes too, and closes them as a bump does" {
   var game = Game("The Bore")
   game.press("??")
-  game.play(to_the_edge + "r")
+  game.play(to_the_edge + "d")
   screen = copy game.screen
   game.press(each("td", "ed"))
   expect game.screen == screen and game.message() == quill_would
@@ -139,7 +139,7 @@ test "under random keys, a step onto a drawn ! never collars, and a refusal chan
   seed: u64,
 ) {
   var rng = random.new(seed)
-  starts = [("The Bore", "rrrrrrr"), ("Two Bores", "rrrrrr"), ("Market Day", "rrdrrrur")]
+  starts = [("The Bore", "ddddddd"), ("Two Bores", "dddddd"), ("Market Day", "ddsdddwd")]
   (title, near_a_bore) = starts[rng.below(starts.size)]
   var game = Game(title)
   game.play(near_a_bore)
@@ -150,7 +150,7 @@ test "under random keys, a step onto a drawn ! never collars, and a refusal chan
     heading = grid.walking_directions[if rng.below(2) == 0 { 1 } else { rng.below(4) }]
     is_marked = before.now.people[you].at.next(heading) is some(cell)
       and helpers.cells_with('!', helpers.pictures(screen, margin: 1)).has(cell)
-    game.press("{key_for(:walk(heading))}")
+    game.press("{helpers.letter_for(before.now.level, :walk(heading))}")
     is_refused = game.message().ends_with("would collar you there.")
     if is_marked {
       expect not game.message().contains("by the sleeve")

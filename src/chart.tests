@@ -8,9 +8,7 @@ fn followed(chart: Chart, start: Square) -> Text {
   while not square.is_won() {
     move = chart.best_move(square)
     expect square.play(move)
-    letters = "rudl.".char_list() + square.level.cast[1..].map(other => other.initial())
-    letter = letters.first_where(known => helpers.move_for(square.level, known) == move)
-    script.push_char(letter else panic("every move has a letter"))
+    script.push_char(helpers.letter_for(square.level, move))
   }
 
   script
@@ -19,14 +17,14 @@ fn followed(chart: Chart, start: Square) -> Text {
 test "the best moves cross the first square in par" {
   puzzle = level_named("Good Morning")
   (chart, start) = (Chart(puzzle), Square(puzzle))
-  expect chart.steps_left(start) == 14 and followed(chart, start) == "uArrrrrrrrdrrrr"
+  expect chart.steps_left(start) == 14 and followed(chart, start) == "wAddddddddsdddd"
   expect chart.planned_wave(start) == PlannedWave { target: 1, place: at(0, 3), steps_away: 1 }
-  expect chart.planned_wave(after(puzzle, "uA")) is none
+  expect chart.planned_wave(after(puzzle, "wA")) is none
 }
 
 test "of two waves that are equally good, the one to whoever is first in the cast is advised" {
   (a, b) = (cast("A", :acquaintance, :west), cast("B", :acquaintance, :west))
-  (others, script) = each(([a, b], "Arr"), ([b, a], "Brr"))
+  (others, script) = each(([a, b], "Add"), ([b, a], "Bdd"))
   puzzle = level_with("@ . > . A . B", others)
   expect followed(Chart(puzzle), Square(puzzle)) == script
 }

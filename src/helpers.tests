@@ -29,19 +29,25 @@ pub fn level_named(title: Str) -> Level {
   levels.all.first_where(puzzle => puzzle.title == title) else panic("no such square")
 }
 
-// A script has a letter for each move: u, d, l or r to walk, a dot to wait, or somebody's initial
-// to wave to them.
+// A script has a letter for each move. Steps and waits are the game's own keys, which are w, a, s,
+// d and a dot, and a capital is the wave to the person with that initial.
 pub fn move_for(level: Level, letter: Char) -> Move {
   match letter {
-    'u' => :walk(:north)
-    'd' => :walk(:south)
-    'l' => :walk(:west)
-    'r' => :walk(:east)
+    'w' => :walk(:north)
+    's' => :walk(:south)
+    'a' => :walk(:west)
+    'd' => :walk(:east)
     '.' => :wait
     else => :wave(
       level.cast.find_last_where(other => other.initial() == letter) else panic("no such initial")
     )
   }
+}
+
+pub fn letter_for(level: Level, move: Move) -> Char {
+  if move is :wave(id) { return level.cast[id].initial() }
+  "wasd.".char_list().first_where(letter => move_for(level, letter) == move)
+    else panic("every move has a letter")
 }
 
 pub fn after(level: Level, script: Str) -> Square {

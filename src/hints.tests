@@ -3,18 +3,18 @@ import random
 import ./app { App }
 import ./grid { Cell }
 import ./helpers { at }
-import ./keyboard { Game, escape, key_for, message_row }
+import ./keyboard { Game, escape, message_row }
 import ./level { Level }
 import ./levels
 import ./solver
 import ./words
 
 // A win in Good Morning, and what it's told.
-const in_par = "uArrrrrrrrdrrrr"
+const in_par = "wAddddddddsdddd"
 const praise = "You're across, in 14 steps! Nobody could have done it in fewer."
 
 // In The Bore, this waits in the lane until Quill looks back.
-const collared_in_the_lane = "rrrrrrSrrdrr..."
+const collared_in_the_lane = "ddddddSddsdd..."
 
 fn Game.marks(self) -> List<Cell> {
   helpers.cells_with('<', helpers.pictures(@screen, margin: 1))
@@ -23,10 +23,10 @@ fn Game.marks(self) -> List<Cell> {
 // The move that the hint's words give, as a letter of a script.
 fn Game.advised_letter(self) -> Char {
   match @hint().words().list() {
-    ["Step", "east."] => 'r'
-    ["Step", "north."] => 'u'
-    ["Step", "south."] => 'd'
-    ["Step", "west."] => 'l'
+    ["Step", "east."] => 'd'
+    ["Step", "north."] => 'w'
+    ["Step", "south."] => 's'
+    ["Step", "west."] => 'a'
     ["Wait."] => '.'
     ["Wave", "to", name, "now."] => Char(name[0])
     else => panic("that isn't a move")
@@ -56,19 +56,19 @@ test "the first hint gives the fewest steps, and keeps up with them" {
   game.play(".")
   expect game.hint() == "You can still get across, in 14 more steps. That's 1 over par."
   game.press("u")
-  game.play("uArrrrrrrrdrrr")
+  game.play("wAddddddddsddd")
   expect game.hint() == "You can still get across, in 1 more step. That's par."
 }
 
 test "in the middle of a chain, a hint says how far to undo, and b goes there" {
   var game = Game("Two Shy People")
   game.press("?")
-  game.play("ddI")
+  game.play("ssI")
   waved = copy game.app.attempt
-  game.play("r")
+  game.play("d")
   expect not game.app.attempt.now.in_air().is_empty()
   expect game.hint() == "You can't get across from here. Press b to undo 1 move."
-  game.play("rr")
+  game.play("dd")
   expect game.hint() == "You can't get across from here. Press b to undo 3 moves."
   game.press("b")
   expect game.app.attempt == waved
@@ -90,7 +90,7 @@ test "a player who is collared can ask for a hint" {
 
 test "b gives the wave back if it has to, and counts it as a move" {
   var game = Game("Market Day")
-  game.play("rrdrrrurKur")
+  game.play("ddsdddwdKwd")
   game.press("?")
   expect game.app.attempt.now.captor() is not none
   expect game.hint() == "You can't get across from here. Press b to undo 3 moves."
@@ -104,7 +104,7 @@ test "b gives the wave back if it has to, and counts it as a move" {
 
 test "b does nothing unless a hint on the screen asks for it" {
   var game = Game("Two Shy People")
-  (script, keys) = each(("ddIu", "?"), ("ddIr", ""), ("ddIr", "??"), ("ddIr", "?t"), ("ddIr", "?e"))
+  (script, keys) = each(("ssIw", "?"), ("ssId", ""), ("ssId", "??"), ("ssId", "?t"), ("ssId", "?e"))
   game.play(script)
   game.press(keys)
   (screen, attempt) = (copy game.screen, copy game.app.attempt)
@@ -114,7 +114,7 @@ test "b does nothing unless a hint on the screen asks for it" {
 
 test "the tip, the eyes and the replay hide a hint until they're closed" {
   var game = Game("Good Morning")
-  game.play("uA")
+  game.play("wA")
   game.press("?")
   screen = copy game.screen
   (open, close) = each(("t", "du"), ("e", escape), ("v", "v"))
@@ -141,7 +141,7 @@ test "a hint stays up when there's nobody to wave to" {
 
 test "restarting, winning or opening the menu puts a hint away" {
   var game = Game("Good Morning")
-  game.play("uArrrrrrrrdrrr")
+  game.play("wAddddddddsddd")
   game.press("?" + each("r", "d", "d?", "du", "{escape}\r"))
   expect game.hint() == ""
 }
@@ -156,9 +156,9 @@ test "the bottom row lists ? beside all the other keys" {
   var game = Game("The Bore")
   (script, listed) = each(
     ("", "space wave  . wait  e see  t tip  ? hint  u undo"),
-    ("rrrrrrS", "space wait  e see  t tip  ? hint  v replay  u undo"),
+    ("ddddddS", "space wait  e see  t tip  ? hint  v replay  u undo"),
     (collared_in_the_lane, "? hint  v replay  u undo"),
-    ("rrrrrrSdrrrrrr", "enter go on  v replay  u undo"),
+    ("ddddddSsdddddd", "enter go on  v replay  u undo"),
   )
   game.play(script)
   expect game.row(23) == "{listed}  r reset  escape menu  q quit"
@@ -256,7 +256,7 @@ test "the second hint gives a move where waiting out its count would lose" {
 test "a wave replaces the second hint with the first, and then the second is skipped" {
   var game = Game("Old Friends")
   game.press("??")
-  game.play("rrrrurr")
+  game.play("ddddwdd")
   expect game.hint() == "Wave to Edna now." and game.marks() == [at(6, 3)]
   game.play("E")
   expect game.hint() == "You can still get across, in 8 more steps. That's par."
@@ -295,7 +295,7 @@ test "? over the tip or the eyes shows the first hint if none was up, and brings
 
 test "? brings back a hidden hint that it would otherwise have put away" {
   var game = Game("Two Shy People")
-  (script, keys) = each(("", "???"), ("ddIr", "?"))
+  (script, keys) = each(("", "???"), ("ssId", "?"))
   game.play(script)
   game.press(keys)
   screen = copy game.screen
@@ -305,7 +305,7 @@ test "? brings back a hidden hint that it would otherwise have put away" {
 
 test "any hint gives the undos when the square is lost, and is still up after b" {
   var game = Game("The Bore")
-  game.play("rrrrrrrdrr")
+  game.play("dddddddsdd")
   game.press("?")
   first = game.hint()
   keys = each("", "?", "??")
@@ -507,7 +507,7 @@ fn helpful_key(app: App, chart: Chart) -> Char {
   if app.mode is :replaying(_) { return 'v' }
   match chart.best_move(app.attempt.now) {
     :wave(id) => if app.mode is :aiming(target) and target != id { '\t' } else { ' ' }
-    move => key_for(move)
+    move => helpers.letter_for(app.attempt.now.level, move)
   }
 }
 

@@ -4,7 +4,6 @@ import ./app { App }
 import ./board
 import ./helpers
 import ./levels
-import ./square { Move }
 import ./view
 
 pub const escape = "\x1b"
@@ -45,14 +44,6 @@ fn Game.draw(edit self) {
   expect not @screen.contains("…")  // That's how the widgets show that some text didn't fit.
 }
 
-pub table key_for(step: Move) -> Char {
-  :walk(:north) => 'w'
-  :walk(:south) => 's'
-  :walk(:west)  => 'a'
-  :walk(:east)  => 'd'
-  else          => '.'
-}
-
 // Types the keys for a script's moves.
 pub fn Game.play(edit self, script: Str) {
   for letter in script.chars {
@@ -63,7 +54,7 @@ pub fn Game.play(edit self, script: Str) {
         while @app.mode != :aiming(id) { @press("\t") }
         @press(" ")
       }
-      step => @press("{key_for(step)}")
+      else => @press("{letter}")
     }
   }
 }

@@ -5,7 +5,7 @@ import ./keyboard { Game, escape }
 const question = "Nothing is saved. Quit? Press y or n."
 
 // A win in Good Morning.
-const in_par = "uArrrrrrrrdrrrr"
+const in_par = "wAddddddddsdddd"
 
 test "once a square is crossed, q asks first, and n or Esc goes back to the game as it was" {
   var game = Game("Good Morning")
@@ -36,7 +36,7 @@ test "once a square is crossed, q asks first, and n or Esc goes back to the game
 
 test "before any square is crossed, q quits at once" {
   var game = Game("Good Morning")
-  game.play("uArrr")
+  game.play("wAddd")
   game.press("q")
   expect game.has_quit()
 }
@@ -121,7 +121,7 @@ test "in a terminal that's too small, q quits at once, and a hidden question can
 
 test "under random keys, the two codes for Backspace do the same on every screen" (seed: u64) {
   var rng = random.new(seed), with_delete = Game("Good Morning"), with_ctrl_h = Game("Good Morning")
-  start = if rng.below(2) == 0 { in_par } else { "uArr" }
+  start = if rng.below(2) == 0 { in_par } else { "wAdd" }
   with_delete.play(start)
   with_ctrl_h.play(start)
   for _ in 0..20 {

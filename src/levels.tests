@@ -45,22 +45,22 @@ fn walkthrough(puzzle: Level, script: Str, promised: Str) -> Walkthrough {
 }
 
 const walkthroughs: List<Walkthrough> = [
-  walkthrough(good_morning, "uArrrrrrrrdrrrr", "YA AY BY"),
-  walkthrough(behind_you, "urrrrrrC.rrrrrr", "YC CY DC"),
-  walkthrough(behind_you, "urrrrrrD.rrrrrr", "YD DY CD"),
-  walkthrough(old_friends, "rrrrurrE.rrrrrrd", "GE EG FE EF"),
-  walkthrough(two_shy_people, "ddIurruurrrrrrrrrr", "YI IY IJ IK IH"),
+  walkthrough(good_morning, "wAddddddddsdddd", "YA AY BY"),
+  walkthrough(behind_you, "wddddddC.dddddd", "YC CY DC"),
+  walkthrough(behind_you, "wddddddD.dddddd", "YD DY CD"),
+  walkthrough(old_friends, "ddddwddE.dddddds", "GE EG FE EF"),
+  walkthrough(two_shy_people, "ssIwddwwdddddddddd", "YI IY IJ IK IH"),
   // Right beside Olga, a wait does as well as the step west, and wins in par.
-  walkthrough(the_bench, "rrrL.rrrrrrrrru", "YL LY OL MO OM NO"),
-  walkthrough(the_bench, "rrrLlrrrrrrrrrru", "YL LY OL MO OM NO"),
-  walkthrough(the_bench, "rrrdLlrrrrrrrrrruu", "YL LY OL MO OM NO"),
-  walkthrough(the_bench, "rrrddLlrrrrrrrrrruuu", "YL LY OL MO OM NO"),
-  walkthrough(the_bore, "rrrrrrSrrdrrrr", "YS SY RS SR QS"),
-  walkthrough(the_bore, "rrrrrrSdrrrrrr", "YS SY RS SR QS"),
-  walkthrough(the_post, "rrrrrrrrr....Ulrrrr", "YU UY VU TV"),
-  walkthrough(passing_by, "ruWurrrrrrrrrrrd", "YW WY WZ XW"),
-  walkthrough(two_bores, "rrrrrrdEddrrrurrr", "YE EY BE DE CE"),
-  walkthrough(market_day, "rrdrLrrdrrrrurrr", "YL JY QY"),
+  walkthrough(the_bench, "dddL.dddddddddw", "YL LY OL MO OM NO"),
+  walkthrough(the_bench, "dddLaddddddddddw", "YL LY OL MO OM NO"),
+  walkthrough(the_bench, "dddsLaddddddddddww", "YL LY OL MO OM NO"),
+  walkthrough(the_bench, "dddssLaddddddddddwww", "YL LY OL MO OM NO"),
+  walkthrough(the_bore, "ddddddSddsdddd", "YS SY RS SR QS"),
+  walkthrough(the_bore, "ddddddSsdddddd", "YS SY RS SR QS"),
+  walkthrough(the_post, "ddddddddd....Uadddd", "YU UY VU TV"),
+  walkthrough(passing_by, "dwWwddddddddddds", "YW WY WZ XW"),
+  walkthrough(two_bores, "ddddddsEssdddwddd", "YE EY BE DE CE"),
+  walkthrough(market_day, "ddsdLddsddddwddd", "YL JY QY"),
 ]
 
 expect all.all(puzzle => walkthroughs.any(known => known.puzzle == puzzle))
@@ -108,16 +108,16 @@ test "the walkthroughs wave from where the tips say, and when" {
 // The words of a tip that say where or when to wave, those that say what to do next, and the moves
 // that they come to.
 table Recipe | puzzle: Level  | words: Str                           | next: Str                           | moves: Str {
-  ada        | good_morning   | "From one step north of the start"   | "Then head east"                    | "Ar"
+  ada        | good_morning   | "From one step north of the start"   | "Then head east"                    | "Ad"
   cleo       | behind_you     | "Stand between them and wave to one" | "stay put"                          | "C."
   dev        | behind_you     | "Stand between them and wave to one" | "stay put"                          | "D."
-  ivy        | two_shy_people | "from the west end of her own row"   | "step north at once"                | "Iu"
-  lou        | the_bench      | "from anywhere due south of Olga"    | "step west"                         | "Ll"
-  sam        | the_bore       | "from six steps east of the start"   | "Step south, then go straight east" | "Sdrrrrrr"
-  una        | the_post       | "when he's walking west, two steps short of the mat" | "step into line"    | "Ul"
-  walt       | passing_by     | "one step in from the west edge"     | "step north"                        | "Wu"
-  eli        | two_bores      | "from just south of it"              | "Step south"                        | "Ed"
-  leo        | market_day     | "from just south of the pillar"      | "step east"                         | "Lr"
+  ivy        | two_shy_people | "from the west end of her own row"   | "step north at once"                | "Iw"
+  lou        | the_bench      | "from anywhere due south of Olga"    | "step west"                         | "La"
+  sam        | the_bore       | "from six steps east of the start"   | "Step south, then go straight east" | "Ssdddddd"
+  una        | the_post       | "when he's walking west, two steps short of the mat" | "step into line"    | "Ua"
+  walt       | passing_by     | "one step in from the west edge"     | "step north"                        | "Ww"
+  eli        | two_bores      | "from just south of it"              | "Step south"                        | "Es"
+  leo        | market_day     | "from just south of the pillar"      | "step east"                         | "Ld"
 }
 
 // This tip gives an idea, and says neither where to stand nor whom to wave to.
@@ -198,54 +198,54 @@ test "a tip that says where or when to wave works wherever and whenever it fits"
 }
 
 test "The Bore's tip names a place, since its waves come too soon from farther off" {
-  expect after(the_bore, "rrrrdSrrrrrrrr").captor() is not none
-  too_far = after(the_bore, each("rrrrd", "rrrrr"))
+  expect after(the_bore, "ddddsSdddddddd").captor() is not none
+  too_far = after(the_bore, each("dddds", "ddddd"))
   for letter in "QRS".chars {
     var waved = copy too_far
     expect waved.play(helpers.move_for(the_bore, letter)) and solver.win_from(waved) is none
   }
 
-  end = after(the_bore, "rrrrrrSrrdrrrr")
+  end = after(the_bore, "ddddddSddsdddd")
   expect end.is_won() and end.steps == 13
   expect the_bore.tip.contains("six steps east of the start")
 }
 
 test "Passing By's tip tells Zoe's two moments at the top apart, since only the second works" {
-  (early, on_time) = ("ru.......", "ru........")
+  (early, on_time) = ("dw.......", "dw........")
   (before, turned) =
     (named(after(passing_by, early), "Zoe"), named(after(passing_by, on_time), "Zoe"))
-  expect before.at.y == 0 and before.facing is :north and is_lost(after(passing_by, "{early}Wu"))
+  expect before.at.y == 0 and before.facing is :north and is_lost(after(passing_by, "{early}Ww"))
   expect turned.at == before.at and turned.facing is :south
   expect not is_time_by_tip(after(passing_by, early)) and is_time_by_tip(after(passing_by, on_time))
 
   var game = Game("Passing By")
-  game.play("{on_time}Wu")
+  game.play("{on_time}Ww")
   game.press("?")
   expect game.hint() == "You can still get across, in 12 more steps. That's 8 over par."
 }
 
 test "Two Shy People's tip gives the only step that can win" {
-  waved = each("ddI", "ddrI", "ddrrI", "ddrrrI", "ddrrrrI")
-  for letter in "urdl.".chars {
+  waved = each("ssI", "ssdI", "ssddI", "ssdddI", "ssddddI")
+  for letter in "wdsa.".chars {
     var square = after(two_shy_people, waved)
     can_win =
       square.play(helpers.move_for(two_shy_people, letter)) and solver.win_from(square) is not none
-    expect can_win == (letter == 'u')
+    expect can_win == (letter == 'w')
   }
 
   expect two_shy_people.tip.contains("step north")
 }
 
 test "Two Shy People's tip warns that the way over the bridge is going to close" {
-  end = after(two_shy_people, "ddIurruurrrrrrrrrr")
+  end = after(two_shy_people, "ssIwddwwdddddddddd")
   expect end.is_won() and end.steps == 17
-  expect solver.win_from(after(two_shy_people, "ddIu...")) is none
+  expect solver.win_from(after(two_shy_people, "ssIw...")) is none
   expect two_shy_people.tip.contains("get across the bridge before they meet")
 }
 
 test "whoever follows Two Shy People's tip and gets across the bridge can win" {
   set_time_limit(120s)
-  start = after(two_shy_people, each("ddIu", "ddrIu", "ddrrIu", "ddrrrIu", "ddrrrrIu"))
+  start = after(two_shy_people, each("ssIw", "ssdIw", "ssddIw", "ssdddIw", "ssddddIw"))
   river = 6
   across = solver.positions_from(start).filter(position => position.square.people[you].at.x > river)
   expect not across.is_empty()

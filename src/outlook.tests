@@ -9,7 +9,7 @@ fn lane(row: Str, others: [Character], script: Str = "A..") -> Square {
 test "there's no way out past a flower bed, a person or a bore" {
   (bystander, bore) = (cast("A", :bystander, :east), cast("A", :bore, :west))
   expect can_be_won(lane("@ . . . . > . . . . . . A", [bore]))
-  expect can_be_won(lane("@ > . . . . . . . . . . A", [bore], "A.r"))
+  expect can_be_won(lane("@ > . . . . . . . . . . A", [bore], "A.d"))
   expect not can_be_won(lane("@ . . * . > . . . . . . A", [bystander]))
   expect not can_be_won(lane("@ . . A . > . . . . . . .", [bystander]))
   expect not can_be_won(lane("@ . . . . > . . A . . . .", [bore]))

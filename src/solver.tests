@@ -24,7 +24,7 @@ fn scripts_from(square: Square, may_wave: Bool) -> List<Text> {
     if may_wave and square.can_wave_to(id) { waves.push("{character.initial()}") }
   }
 
-  waves.flat_map(wave => "rudl.".char_list().map(step => "{wave}{step}"))
+  waves.flat_map(wave => "dwsa.".char_list().map(step => "{wave}{step}"))
 }
 
 // Returns none if a move is refused.

@@ -10,7 +10,7 @@ fn two_in_line() -> Level {
 
 test "the chain moves on by one beat for each step or wait, and not for a bump" {
   expect after(two_in_line(), "A").in_air() == [Wave { by: you, meant_for: 1 }]
-  expect after(two_in_line(), each("A.", "Ar")).in_air() == [Wave { by: 1, meant_for: you }]
+  expect after(two_in_line(), each("A.", "Ad")).in_air() == [Wave { by: 1, meant_for: you }]
   expect after(two_in_line(), "A..").in_air() == [Wave { by: 2, meant_for: 1 }]
 
   var square = after(two_in_line(), "A")
@@ -28,8 +28,8 @@ test "a wave has to be meant for somebody else, who is in plain sight" {
 }
 
 test "an answer follows the player, so a step can steer it away from somebody" {
-  expect after(two_in_line(), "Ar.").has_waved(2)
-  expect not after(two_in_line(), "rrAd....").has_waved(2)
+  expect after(two_in_line(), "Ad.").has_waved(2)
+  expect not after(two_in_line(), "ddAs....").has_waved(2)
 }
 
 test "whoever answers turns to the waver, and stays turned" {
@@ -39,7 +39,7 @@ test "whoever answers turns to the waver, and stays turned" {
 }
 
 test "the gate only ends the game once every goal is met" {
-  across = "drrrrrrrrru"
+  across = "sdddddddddw"
   expect not after(two_in_line(), across).is_won()
 
   var square = after(two_in_line(), "A." + across)
@@ -82,7 +82,7 @@ test "shy people who only touch at a corner aren't together" {
 }
 
 test "a chain that ends too soon leaves the square hopeless" {
-  expect after(pair_of(each(:old_friend, :shy)), "rrrAd.").is_hopeless()
+  expect after(pair_of(each(:old_friend, :shy)), "dddAs.").is_hopeless()
 }
 
 test "a sitter gets up to wave back, or as soon as the player is out of the way" {
@@ -91,9 +91,9 @@ test "a sitter gets up to wave back, or as soon as the player is out of the way"
   expect after(level, "A.").people[1].at == Cell { x: 2, y: 1 }
     and after(level, "A.").has_every_goal()
 
-  blocked = after(level, "rrA....")
+  blocked = after(level, "ddA....")
   expect blocked.is_seated(1) and not blocked.has_every_goal() and not blocked.is_hopeless()
-  expect after(level, "rrA....d").has_every_goal()
+  expect after(level, "ddA....s").has_every_goal()
 }
 
 test "the player can't step onto a bench, even an empty one" {
@@ -106,7 +106,7 @@ test "the bench isn't empty while one sitter is left" {
     cast("A", :sitter, :south),
     cast("B", :sitter, :south),
   ])
-  expect after(level, "rBd..").is_hopeless()
+  expect after(level, "dBs..").is_hopeless()
 }
 
 // The bore looks south, across the way to the gate.
@@ -118,23 +118,23 @@ fn bore_by_the_gate() -> Level {
 }
 
 test "a step into a bore's earshot would end the game, so that bore is in its way" {
-  edge = after(bore_by_the_gate(), "rr")
+  edge = after(bore_by_the_gate(), "dd")
   expect edge.captor() is none and edge.bore_in_way(:walk(:east)) == 2
   expect edge.bore_in_way(each(Move.wait, Move.walk(:west), Move.wave(1))) is none
 
-  var square = after(bore_by_the_gate(), "rrr")
+  var square = after(bore_by_the_gate(), "ddd")
   expect square.captor() == 2 and not square.is_won()
   expect not square.play(each(Move.wait, Move.walk(:west), Move.wave(1)))
 }
 
 test "a bore looks back four steps after his last answer" {
-  expect after(bore_by_the_gate(), "Bd...").people[2].facing is :south_west
-  expect after(bore_by_the_gate(), "Bd....").people[2].facing is :south
+  expect after(bore_by_the_gate(), "Bs...").people[2].facing is :south_west
+  expect after(bore_by_the_gate(), "Bs....").people[2].facing is :south
 }
 
 test "being collared in the gateway isn't a win" {
-  expect after(level_with("@ . > . . . B", [cast("B", :bore, :west)]), "Brr").is_won()
-  expect not after(level_with("@ . > . . B", [cast("B", :bore, :west)]), "Brr").is_won()
+  expect after(level_with("@ . > . . . B", [cast("B", :bore, :west)]), "Bdd").is_won()
+  expect not after(level_with("@ . > . . B", [cast("B", :bore, :west)]), "Bdd").is_won()
 }
 
 test "a red gateway is in the way, but scenery or a person in earshot is just a bump" {
@@ -180,7 +180,7 @@ test "a walker who answers stops for four steps, and then carries on the same wa
 }
 
 test "a walker turns back at the player" {
-  expect columns_of_walker("luu...") == [2, 3, 4, 4, 3, 3, 4]
+  expect columns_of_walker("aww...") == [2, 3, 4, 4, 3, 3, 4]
 }
 
 test "the postman has to stop on the mat, and not just pass over it" {

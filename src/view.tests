@@ -152,14 +152,6 @@ fn press(edit session: ui.Session, edit app: App, keys: Str) -> Text {
   screen
 }
 
-table key_for(letter: Char) -> Str {
-  'u'  => "w"
-  'd'  => "s"
-  'l'  => "a"
-  'r'  => "d"
-  else => "."
-}
-
 test "the whole game can be won by its keys, and every screen on the way fits" {
   set_time_limit(120s)
   var app = App.new(), session = ui.Session.new((80, 24))
@@ -175,7 +167,7 @@ test "the whole game can be won by its keys, and every screen on the way fits" {
 
         _ = press(edit session, edit app, " ")
       } else {
-        _ = press(edit session, edit app, key_for(letter))
+        _ = press(edit session, edit app, "{letter}")
       }
     }
 
@@ -428,7 +420,7 @@ fn read_replay(edit app: App) -> List<Text> {
 }
 
 test "in the middle of a chain, the replay says who was about to answer" {
-  var app = app_after("Good Morning", "uA")
+  var app = app_after("Good Morning", "wA")
   before_the_answers: List<Text> = [
     "Your wave was meant for Ada, who was about to take it. Bruno was about to take it by mistake.",
   ]
@@ -446,7 +438,7 @@ test "in the middle of a chain, the replay says who was about to answer" {
 }
 
 test "a player who waits by the red ground is told that the bore was about to take the wave" {
-  var app = app_after("The Bore", "rrrrrrruSrr.")
+  var app = app_after("The Bore", "dddddddwSdd.")
   told = read_replay(edit app)
   expect told[1].ends_with(". Rosa took it by mistake.")
   expect told[3]
@@ -454,7 +446,7 @@ test "a player who waits by the red ground is told that the bore was about to ta
 }
 
 test "of two waves that were left in the air, the replay says which was about to be chosen" {
-  var app = app_after("The Bore", "rrrrrrrSru")
+  var app = app_after("The Bore", "dddddddSdw")
   expect app.attempt.now.captor() is not none
   told = read_replay(edit app)
   expect told[1].ends_with(". Quill and Rosa took it by mistake.")
@@ -465,11 +457,11 @@ test "of two waves that were left in the air, the replay says which was about to
 }
 
 test "several people were about to take a wave by mistake" {
-  var app = app_after("Market Day", "rrdrrrurK.")
+  var app = app_after("Market Day", "ddsdddwdK.")
   expect read_replay(edit app)[1]
     == "Kay's wave was meant for you. Leo and Quill were about to take it by mistake."
 
-  app = app_after("Market Day", "rrdrrrurKur")
+  app = app_after("Market Day", "ddsdddwdKwd")
   expect app.attempt.now.captor() is not none
   expect read_replay(edit app).has(
     "Jun's wave was meant for Kay, who was about to choose Leo's wave over it. Gil and Hana were about to take it by mistake."

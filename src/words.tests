@@ -31,7 +31,7 @@ test "somebody who can't see a wave never saw it, even while it's still in the a
 
 test "once the waving is over, the player is only sent to the gate if there's a way to it" {
   open = level_with("@ . . . . > . . . . . . B", [cast("B", :bore, :west)])
-  expect narration(after(open, each("B..", "B..rrrr"))).ends_with("Head for the gate.")
+  expect narration(after(open, each("B..", "B..dddd"))).ends_with("Head for the gate.")
 
   watched = level_with("@ . . . . . . . . . > . B", [cast("B", :bore, :west)])
   expect narration(after(watched, "B..")).contains("You can't get across any more.")
@@ -63,10 +63,10 @@ test "the replay blames each mistake on the wave that caused it" {
 
 test "the player is told to give up only when waiting can't help" {
   pair = level_with("B . @ . . . A . . . . . >", [cast("A", :shy, :west), cast("B", :shy, :east)])
-  expect narration(after(pair, "rrrAd.")).contains("you've had your one wave. Undo with u")
+  expect narration(after(pair, "dddAs.")).contains("you've had your one wave. Undo with u")
   expect narration(after(pair, "A...."))
     == "The waving has died down. Give them room, and head for the gate."
-  expect narration(after(helpers.level_named("Two Shy People"), "ddrrIuuurrrrrrrrrr"))
+  expect narration(after(helpers.level_named("Two Shy People"), "ssddIwwwdddddddddd"))
     == "The waving has died down. Give them time."
 }
 
@@ -97,26 +97,26 @@ test "the preview says so if nobody would wave back" {
 
 test "a player who is collared is told by whom" {
   watched = level_with("@ . . . B . . . . . . . >", [cast("B", :bore, :west)])
-  expect narration(after(watched, "r")).starts_with("B has you by the sleeve.")
+  expect narration(after(watched, "d")).starts_with("B has you by the sleeve.")
 }
 
 test "a player who can't get past the bore in time is told to give up" {
   // Quill looks back in two steps, and the gate is ten away.
-  square = after(helpers.level_named("The Bore"), "ddrdrQruuudu")
+  square = after(helpers.level_named("The Bore"), "ssdsdQdwwwsw")
   expect narration(square).ends_with("Undo with u, or restart with r.")
 }
 
 test "a player who is cut off from the gate for good is told to give up" {
   // Hal and Ivy are going to meet on the bridge, and Quill has looked back.
-  (title, script) = each(("Two Shy People", "ddIuuuuudud"), ("Market Day", "ddrrQuuuuududud"))
+  (title, script) = each(("Two Shy People", "ssIwwwwwsws"), ("Market Day", "ssddQwwwwwswsws"))
   square = after(helpers.level_named(title), script)
   expect narration(square).ends_with("Undo with u, or restart with r.")
 }
 
 test "a player who has no step to spare isn't told to wait" {
-  (market_day, script) = (helpers.level_named("Market Day"), "drrrLrdrrrur.")
-  expect after(market_day, "{script}rrrr").is_won()
-  expect after(market_day, "{script}.rr").captor() is not none
+  (market_day, script) = (helpers.level_named("Market Day"), "sdddLdsdddwd.")
+  expect after(market_day, "{script}dddd").is_won()
+  expect after(market_day, "{script}.dd").captor() is not none
   expect narration(after(market_day, script)).lower_ascii().ends_with("head for the gate.")
 }
 
