@@ -32,11 +32,11 @@ test "The Bore's story tells how the red ground works, and is whole above a hint
   expect game.message().ends_with("He looks back four steps after his last wave.")
 }
 
-// What a story or a tip may say about being stopped or collared, with moves in The Bore that put it
-// to the test, and the message that bears it out.
-table Warning | words: Str                                      | script: Str       | outcome: Str {
-  watching    | "can't pass the red ground while he's watching" | "sdddddddddd"     | "Quill would collar you there."
-  turning     | "collar you if he turns and finds you there"    | "ddddddSddsdd..." | "Quill has you by the sleeve."
+// What a story or a tip may say about being stopped or collared, with moves in The Bore and a last
+// key that put it to the test, and the message that bears it out.
+table Warning | words: Str                                      | script: Str      | key: Str | outcome: Str {
+  watching    | "can't pass the red ground while he's watching" | to_the_edge      | "d"      | "Quill would collar you there."
+  turning     | "collar you if he turns and finds you there"    | "ddddddSddsdd.." | "."      | "Quill has you by the sleeve."
 }
 
 test "whatever a story or a tip says about the red ground or being collared really happens" {
@@ -47,6 +47,7 @@ test "whatever a story or a tip says about the red ground or being collared real
         else panic("nothing bears out: {clause}")
       var game = Game("The Bore")
       game.play(warning.script)
+      game.press(warning.key)
       expect game.message().starts_with(warning.outcome)
     }
   }
@@ -55,17 +56,19 @@ test "whatever a story or a tip says about the red ground or being collared real
 test "the message names the bore who's watching that cell" {
   var game = Game("Two Bores")
   story = game.message()
-  game.play("dddw")
+  game.play("ddd")
+  game.press("w")
   expect game.message() == "Basil would collar you there." and game.screen.contains("Steps: 3 ")
   game.play("ddd")
   expect game.message() == story
-  game.play("d")
+  game.press("d")
   expect game.message() == "Cora would collar you there." and game.screen.contains("Steps: 6 ")
 }
 
 test "a refused step leaves the chain as it is" {
   var game = Game("Market Day")
-  game.play("ddsdddwdKd")
+  game.play("ddsdddwdK")
+  game.press("d")
   expect game.message() == quill_would and game.screen.contains("Steps: 8 ")
   expect helpers.cells_with('?', helpers.pictures(game.screen, margin: 1)).has(at(3, 3))  // Kay
   game.press("v")
@@ -77,7 +80,8 @@ test "a refused step leaves the chain as it is" {
 test "a hint stays up below the message, and b works" {
   var game = Game("The Bore")
   game.press("?")
-  game.play("dddddddwSddd")
+  game.play("dddddddwSdd")
+  game.press("d")
   expect game.screen.contains("Steps: 10 ")
   expect game.message() == quill_would and game.hint() == undo_one
   game.press("b")
@@ -116,7 +120,8 @@ test "a step onto a ! is made if its bore turns away meanwhile, as Two Bores' hi
 test "the message goes with the next move, bump, undo or anything that's opened" {
   var plain = Game("The Bore"), refused = Game("The Bore")
   plain.play(to_the_edge)
-  refused.play(to_the_edge + "d")
+  refused.play(to_the_edge)
+  refused.press("d")
   expect refused.message() == quill_would
 
   // Quill is to the north, and the water to the south.
@@ -129,7 +134,8 @@ test "the message goes with the next move, bump, undo or anything that's opened"
 test "the red ground stops a step from the tip or the eyes too, and closes them as a bump does" {
   var game = Game("The Bore")
   game.press("??")
-  game.play(to_the_edge + "d")
+  game.play(to_the_edge)
+  game.press("d")
   screen = copy game.screen
   game.press(each("td", "ed"))
   expect game.screen == screen and game.message() == quill_would

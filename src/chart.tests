@@ -1,4 +1,4 @@
-import ./helpers { after, at, cast, level_named, level_with }
+import ./helpers { after, at, cast, first_win, level_named, level_with }
 import ./levels
 import ./solver
 
@@ -17,7 +17,7 @@ fn followed(chart: Chart, start: Square) -> Text {
 test "the best moves cross the first square in par" {
   puzzle = level_named("Good Morning")
   (chart, start) = (Chart(puzzle), Square(puzzle))
-  expect chart.steps_left(start) == 14 and followed(chart, start) == "wAddddddddsdddd"
+  expect chart.steps_left(start) == 14 and followed(chart, start) == first_win
   expect chart.planned_wave(start) == PlannedWave { target: 1, place: at(0, 3), steps_away: 1 }
   expect chart.planned_wave(after(puzzle, "wA")) is none
 }

@@ -1,4 +1,5 @@
 // Helpers that several tests share.
+import ./attempt { Attempt }
 import ./grid { Cell, Column, Direction, Row }
 import ./ground { Ground, Tile }
 import ./level { Character, Level, Role }
@@ -50,14 +51,23 @@ pub fn letter_for(level: Level, move: Move) -> Char {
     else panic("every move has a letter")
 }
 
-pub fn after(level: Level, script: Str) -> Square {
-  var square = Square(level)
-  for letter in script.chars {
-    if not square.play(move_for(level, letter)) { panic("move {square.steps + 1} was refused") }
+// Plays a script by the square's own rules. Every move of a script has to be made, here as in
+// `Game.play`, so a test can't lose one without noticing.
+pub fn attempt_after(level: Level, script: Str) -> Attempt {
+  var attempt = Attempt(level)
+  for made, letter in script.char_list() {
+    attempt.play(move_for(level, letter))
+    if attempt.past.size == made { panic("move {made + 1} of {script} was refused") }
   }
 
-  square
+  attempt
 }
+
+pub fn after(level: Level, script: Str) -> Square { attempt_after(level, script).now }
+
+// The script that wins Good Morning in par, and the same without its last step, which is east.
+pub const first_win = "{almost_first_win}d"
+pub const almost_first_win = "wAddddddddsddd"
 
 // A wave to B is answered by B and D together. B's answer then catches C, and D's catches A.
 pub fn two_answers() -> Level {

@@ -2,15 +2,13 @@
 import random
 import ./app { App }
 import ./grid { Cell }
-import ./helpers { at }
+import ./helpers { almost_first_win, at, attempt_after, first_win }
 import ./keyboard { Game, escape, message_row }
-import ./level { Level }
 import ./levels
 import ./solver
 import ./words
 
-// A win in Good Morning, and what it's told.
-const in_par = "wAddddddddsdddd"
+// What `first_win` is told.
 const praise = "You're across, in 14 steps! Nobody could have done it in fewer."
 
 // In The Bore, this waits in the lane until Quill looks back.
@@ -56,7 +54,7 @@ test "the first hint gives the fewest steps, and keeps up with them" {
   game.play(".")
   expect game.hint() == "You can still get across, in 14 more steps. That's 1 over par."
   game.press("u")
-  game.play("wAddddddddsddd")
+  game.play(almost_first_win)
   expect game.hint() == "You can still get across, in 1 more step. That's par."
 }
 
@@ -141,7 +139,7 @@ test "a hint stays up when there's nobody to wave to" {
 
 test "restarting, winning or opening the menu puts a hint away" {
   var game = Game("Good Morning")
-  game.play("wAddddddddsddd")
+  game.play(almost_first_win)
   game.press("?" + each("r", "d", "d?", "du", "{escape}\r"))
   expect game.hint() == ""
 }
@@ -173,13 +171,13 @@ test "each press gives more away, and the third hint leads across" {
   expect game.marks() == [at(0, 3)]
   game.press("?")
   expect game.hint() == "Step north." and game.marks() == [at(0, 3)]
-  expect game.follow_hints() == in_par
+  expect game.follow_hints() == first_win
   expect game.row(message_row) == "You're across, in 14 steps, with help."
   game.press(escape)
   expect game.screen.contains("✓ Good Morning")
 
   game.press("\r?")
-  game.play(in_par)
+  game.play(first_win)
   expect game.row(message_row) == praise
   game.press(escape)
   expect game.screen.contains("★ Good Morning")
@@ -274,7 +272,7 @@ test "? closes the tip or the eyes and brings the same hint back, so a glance co
     expect game.hint() == "You can still get across, in 14 more steps. That's par."
   }
 
-  game.play(in_par)
+  game.play(first_win)
   game.press(escape)
   expect game.screen.contains("★ Good Morning")
 }
@@ -337,7 +335,7 @@ test "in every square, the third hint's words lead across in par" {
 test "help is remembered when the hints are put away, through undo and through the menu" {
   var game = Game("Good Morning")
   game.press(each("????", "d??u", "??{escape}\r", "w  ??uu"))
-  game.play(in_par)
+  game.play(first_win)
   game.press("ud")
   expect game.row(message_row) == "You're across, in 14 steps, with help."
   game.press(escape)
@@ -349,7 +347,7 @@ test "a new attempt starts without help, and the first hint and b are free" {
   lost = "? \t d"  // Ada doesn't take this wave to Bruno.
   game.press(each("???r", "???{escape}s\r{escape}w\r", "{lost}???", "{lost}b"))
   while not game.app.attempt.past.is_empty() { game.press("u") }
-  game.play(in_par)
+  game.play(first_win)
   expect game.row(message_row) == praise
   game.press(escape)
   expect game.screen.contains("★ Good Morning")
@@ -357,7 +355,7 @@ test "a new attempt starts without help, and the first hint and b are free" {
 
 test "a win with help takes away no star, and isn't told how it could be shorter" {
   var game = Game("Good Morning")
-  game.play(in_par)
+  game.play(first_win)
   game.press("u??.d")
   expect game.row(message_row) == "You're across, in 15 steps, with help."
   game.press(escape)
@@ -385,12 +383,6 @@ fn words_after(first: Hints, presses: Size, attempt: Attempt) -> Text {
   var hints = copy first
   for _ in 1..presses { hints.ask(attempt.now) }
   words.hint(attempt.now, hints.advice(attempt) else panic("no hint is up"))
-}
-
-fn attempt_after(puzzle: Level, script: Str) -> Attempt {
-  var attempt = Attempt(puzzle)
-  for letter in script.chars { attempt.play(helpers.move_for(puzzle, letter)) }
-  attempt
 }
 
 test "on any mark, a second hint that gives no move can be waited out, and costs no extra step" {

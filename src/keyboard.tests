@@ -4,6 +4,7 @@ import ./app { App }
 import ./board
 import ./helpers
 import ./levels
+import ./person { Id }
 import ./view
 
 pub const escape = "\x1b"
@@ -44,19 +45,26 @@ fn Game.draw(edit self) {
   expect not @screen.contains("…")  // That's how the widgets show that some text didn't fit.
 }
 
-// Types the keys for a script's moves.
+// Types the keys for a script's moves, which all have to be made. To try one that may be refused,
+// `press` its key.
 pub fn Game.play(edit self, script: Str) {
   for letter in script.chars {
-    match helpers.move_for(@app.attempt.now.level, letter) {
-      :wave(id) => {
-        expect @app.attempt.now.can_wave_to(id)
-        @press(" ")
-        while @app.mode != :aiming(id) { @press("\t") }
-        @press(" ")
-      }
-      else => @press("{letter}")
+    made = @app.attempt.past.size
+    if helpers.move_for(@app.attempt.now.level, letter) is :wave(id) {
+      @aim_at(id)
+      @press(" ")
+    } else {
+      @press("{letter}")
     }
+
+    if @app.attempt.past.size != made + 1 { panic("a {letter} of {script} was refused") }
   }
+}
+
+fn Game.aim_at(edit self, id: Id) {
+  expect @app.attempt.now.can_wave_to(id)
+  @press(" ")
+  while @app.mode != :aiming(id) { @press("\t") }
 }
 
 pub fn Game.has_quit(self) -> Bool { @session.has_quit() }

@@ -1,15 +1,13 @@
 // Tries the keys that work all over the game.
 import random
+import ./helpers { first_win }
 import ./keyboard { Game, escape }
 
 const question = "Nothing is saved. Quit? Press y or n."
 
-// A win in Good Morning.
-const in_par = "wAddddddddsdddd"
-
 test "once a square is crossed, q asks first, and n or Esc goes back to the game as it was" {
   var game = Game("Good Morning")
-  game.play(in_par)
+  game.play(first_win)
   game.press("\rd?")
   walking = copy game.screen
   game.press("q")
@@ -49,7 +47,7 @@ test "Backspace undoes in a terminal that sends it as Ctrl-H, and a plain h stil
   expect game.screen.contains("Steps: 3 ") and game.app.attempt.now.people[0].at.x == 1
 
   game.press("r")
-  game.play(in_par)
+  game.play(first_win)
   game.press("\x08")
   expect game.screen.contains("Steps: 13 ") and not game.app.attempt.now.is_won()
 }
@@ -61,7 +59,7 @@ fn any_of(edit rng: random.Rng, keys: Str) -> Text { "{Char(keys[rng.below(keys.
 
 test "with a ✓ or a ★, q alone never ends the game, and declining changes nothing" (seed: u64) {
   var rng = random.new(seed), game = Game("Good Morning")
-  game.play(".".repeat(rng.below(2)) + in_par)
+  game.play(".".repeat(rng.below(2)) + first_win)
 
   // These lead to the win, the replay, the menu, a hint, the aim, the eyes and the tip.
   starts = ["", "v", escape, "\r??", "\r? \t", "\r?e", "\r?t"]
@@ -84,7 +82,7 @@ test "with a ✓ or a ★, q alone never ends the game, and declining changes no
 
 test "q asks even if the only win has been undone or restarted" {
   var game = Game("Good Morning")
-  game.play(in_par)
+  game.play(first_win)
   game.press(each("uq", "rq"))
   expect not game.has_quit() and game.screen.contains(question)
   expect game.row(23) == "y quit  n stay"
@@ -92,7 +90,7 @@ test "q asks even if the only win has been undone or restarted" {
 
 test "the replay waits while the game asks, and then plays on" {
   var game = Game("Good Morning")
-  game.play(in_par)
+  game.play(first_win)
   game.press("v")
   game.let_pass(2500ms)
   game.press("q")
@@ -105,7 +103,7 @@ test "the replay waits while the game asks, and then plays on" {
 
 test "in a terminal that's too small, q quits at once, and a hidden question can't be answered" {
   var game = Game("Good Morning")
-  game.play(in_par)
+  game.play(first_win)
   game.press(each("", "q"))
   screen = copy game.screen
   game.resize(79, 24)
@@ -121,7 +119,7 @@ test "in a terminal that's too small, q quits at once, and a hidden question can
 
 test "under random keys, the two codes for Backspace do the same on every screen" (seed: u64) {
   var rng = random.new(seed), with_delete = Game("Good Morning"), with_ctrl_h = Game("Good Morning")
-  start = if rng.below(2) == 0 { in_par } else { "wAdd" }
+  start = if rng.below(2) == 0 { first_win } else { "wAdd" }
   with_delete.play(start)
   with_ctrl_h.play(start)
   for _ in 0..20 {

@@ -45,7 +45,7 @@ fn walkthrough(puzzle: Level, script: Str, promised: Str) -> Walkthrough {
 }
 
 const walkthroughs: List<Walkthrough> = [
-  walkthrough(good_morning, "wAddddddddsdddd", "YA AY BY"),
+  walkthrough(good_morning, helpers.first_win, "YA AY BY"),
   walkthrough(behind_you, "wddddddC.dddddd", "YC CY DC"),
   walkthrough(behind_you, "wddddddD.dddddd", "YD DY CD"),
   walkthrough(old_friends, "ddddwddE.dddddds", "GE EG FE EF"),

@@ -2,6 +2,7 @@
 import sockets { FakeSignals }
 import system { FakeEnv, FakeLog, FakeStdin, FakeStdout }
 import unix { FakeTerminal }
+import ./helpers
 
 with Env = FakeEnv.new(),
   Log = FakeLog.new(),
@@ -19,7 +20,8 @@ test "q quits, and the terminal is put back" {
   expect Stdout.out.contains("Morning")
 }
 
-const win = "\rw  ddddddddsdddd"
+// Opens Good Morning and wins it. The aim starts on Ada, so Space and Space wave to her.
+const win = "\r" + helpers.first_win.replace("A", "  ")
 
 test "after a win, q and y quit, and the terminal is put back" {
   run_as_written()
