@@ -1,5 +1,7 @@
-// Lets a test play the game through its keys, and read it back from a screen of 80 by 24.
+// Lets a test play the game through its keys, and read it back from the screen.
+import random
 import extra/term_ui as ui
+import extra/tui { Frame }
 import ./app { App }
 import ./board
 import ./helpers
@@ -8,25 +10,67 @@ import ./person { Id }
 import ./view
 
 pub const escape = "\x1b"
+pub const up = "\x1b[A"
+pub const down = "\x1b[B"
+pub const right = "\x1b[C"
+pub const left = "\x1b[D"
+
 pub const message_row = board.rows + 2
 const hint_row = 22
 
-pub type Game { pub readonly app: App, session: ui.Session, pub readonly screen: Text = "" }
+// A terminal that's any narrower may have no room even to ask for a larger one.
+const narrowest_that_fits = 43
+
+pub type Game {
+  pub readonly app: App,
+  session: ui.Session,
+  frame: Frame,
+  pub readonly screen: Text = "",
+}
+
+// A fresh game, as it starts.
+pub fn Game.at_menu(columns: Int = 80, rows: Int = 24) -> Game {
+  size = (columns, rows)
+  var game = Game { app: App.new(), session: ui.Session.new(size), frame: Frame.new(size) }
+  game.draw()
+  game
+}
 
 // A fresh game, with this square open.
 pub fn Game.new(title: Str) -> Game {
   id = levels.all.find_where(puzzle => puzzle.title == title) else panic("no such square")
-  var game = Game { app: App.new(), session: ui.Session.new((80, 24)) }
+  var game = Game.at_menu()
   game.press("s".repeat(id) + "\r")
   game
 }
 
+// Returns the screen after these keys are pressed in Good Morning.
+pub fn screen_after(keys: Str) -> Text { screen_from_menu("\r{keys}") }
+
+pub fn screen_from_menu(keys: Str) -> Text {
+  var game = Game.at_menu()
+  game.press(keys)
+  game.screen
+}
+
+// Presses the keys one by one, and draws the screen after each.
 pub fn Game.press(edit self, keys: Str) {
-  for key in keys.chars {
-    @session.send_keys("{key}")
-    @draw()
+  var rest = keys
+  while not rest.is_empty() {
+    size = if rest.starts_with("{escape}[") { up.size } else { 1 }
+    @press_at_once(rest[..size])
+    rest = rest[size..]
   }
 }
+
+// The keys arrive together, as when they're pasted or held down.
+pub fn Game.press_at_once(edit self, keys: Str) {
+  @session.send_keys(keys)
+  @draw()
+}
+
+// Returns one of these keys, for random play.
+pub fn any_of(edit rng: random.Rng, keys: Str) -> Text { "{Char(keys[rng.below(keys.size)])}" }
 
 pub fn Game.let_pass(edit self, time: Duration) {
   @session.advance(time)
@@ -40,9 +84,11 @@ pub fn Game.resize(edit self, columns: Int, rows: Int) {
 
 fn Game.draw(edit self) {
   edit app = @app
-  frame = @session.render((edit provider) => with ui.View = edit provider { view.show(edit app) })
-  @screen = frame.text()
-  expect not @screen.contains("…")  // That's how the widgets show that some text didn't fit.
+  @frame = @session.render((edit provider) => with ui.View = edit provider { view.show(edit app) })
+  @screen = @frame.text()
+
+  // An ellipsis is how the widgets show that some text didn't fit.
+  if @frame.columns >= narrowest_that_fits { expect not @screen.contains("…") }
 }
 
 // Types the keys for a script's moves, which all have to be made. To try one that may be refused,
@@ -65,9 +111,13 @@ fn Game.aim_at(edit self, id: Id) {
   expect @app.attempt.now.can_wave_to(id)
   @press(" ")
   while @app.mode != :aiming(id) { @press("\t") }
+  expect @message().starts_with("Wave to {@app.attempt.now.level.cast[id].name}?")
 }
 
 pub fn Game.has_quit(self) -> Bool { @session.has_quit() }
+
+// The text that's picked out in reverse video.
+pub fn Game.highlighted(self) -> Text { ui.highlighted_text(@frame) }
 
 pub fn Game.row(self, row: Size) -> Text { @screen.lines()[row].trim() }
 

@@ -1,7 +1,7 @@
 // Tries the keys that work all over the game.
 import random
 import ./helpers { first_win }
-import ./keyboard { Game, escape }
+import ./keyboard { Game, any_of, escape }
 
 const question = "Nothing is saved. Quit? Press y or n."
 
@@ -54,8 +54,6 @@ test "Backspace undoes in a terminal that sends it as Ctrl-H, and a plain h stil
 
 // Every key but those that quit or answer the question, with the commonest ones more than once.
 const playing_keys = "wasdddhjkl.    \t\retv?bur\x7f"
-
-fn any_of(edit rng: random.Rng, keys: Str) -> Text { "{Char(keys[rng.below(keys.size)])}" }
 
 test "with a ✓ or a ★, q alone never ends the game, and declining changes nothing" (seed: u64) {
   var rng = random.new(seed), game = Game("Good Morning")
@@ -129,4 +127,13 @@ test "under random keys, the two codes for Backspace do the same on every screen
     expect with_ctrl_h.screen == with_delete.screen
     if with_delete.has_quit() { return }
   }
+}
+
+test "keys that arrive together do what they do one by one" (seed: u64) {
+  var rng = random.new(seed), together = Game.at_menu(), one_by_one = Game.at_menu()
+  var keys = "\r" + ["", "ww  dd", first_win.replace("A", "  ")][rng.below(3)]
+  for _ in 0..10 { keys.add(any_of(edit rng, playing_keys.replace("?", ""))) }
+  together.press_at_once(keys)
+  one_by_one.press(keys)
+  expect together.screen == one_by_one.screen
 }
