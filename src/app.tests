@@ -1,171 +1,115 @@
-// Walks up to the red ground through the game's keys.
-import random
-import ./grid
-import ./helpers { at }
-import ./keyboard { Game, escape, message_row }
-import ./levels
+// Tries the rules of the interface through the game's keys: moving, aiming, looking, the menu and
+// the awards.
+import ./helpers { first_win }
+import ./keyboard { Game, escape, screen_after, screen_from_menu }
 
-const quill_would = "Quill would collar you there."
-const undo_one = "You can't get across from here. Press b to undo 1 move."
-
-// In The Bore, this stops just south of Quill, with the red ground to the east.
-const to_the_edge = "sddddddddd"
-
-test "holding east stops at the edge of the red ground, and leaves nothing more to undo" {
-  var game = Game("The Bore")
-  story = game.message()
-  game.press("s" + "d".repeat(15))
-  expect game.app.attempt.now.people[you].at == at(9, 5) and game.screen.contains("Steps: 10 ")
-  expect game.message() == quill_would
-  game.press("u")
-  expect game.app.attempt.now.people[you].at == at(8, 5) and game.screen.contains("Steps: 9 ")
-  expect game.message() == story
+test "the edge and the scenery are in the way" {
+  expect screen_after("a") == screen_after("")
+  expect screen_after("ss") == screen_after("s")
 }
 
-test "The Bore's story tells how the red ground works, and is whole above a hint" {
-  var game = Game("The Bore")
-  game.press("?")
-  expect game.message() == game.app.attempt.now.level.story
-  expect game.hint() == "You can still get across, in 13 more steps. That's par."
-  expect not game.message().contains("steps on the red ground")
-  expect Warning.all.all(warning => game.message().contains(warning.words))
-  expect game.message().ends_with("He looks back four steps after his last wave.")
-}
+test "people are in the way too" { expect screen_after("dwwwddddd") == screen_after("dwwwdddd") }
 
-// What a story or a tip may say about being stopped or collared, with moves in The Bore and a last
-// key that put it to the test, and the message that bears it out.
-table Warning | words: Str                                      | script: Str      | key: Str | outcome: Str {
-  watching    | "can't pass the red ground while he's watching" | to_the_edge      | "d"      | "Quill would collar you there."
-  turning     | "collar you if he turns and finds you there"    | "ddddddSddsdd.." | "."      | "Quill has you by the sleeve."
-}
-
-test "whatever a story or a tip says about the red ground or being collared really happens" {
-  for puzzle in levels.all {
-    for clause in "{puzzle.story} {puzzle.tip}".split_in(ascii_set(".,")) {
-      if not clause.contains("collar") and not clause.contains("red ground") { continue }
-      warning = Warning.all.first_where(known => clause.contains(known.words))
-        else panic("nothing bears out: {clause}")
-      var game = Game("The Bore")
-      game.play(warning.script)
-      game.press(warning.key)
-      expect game.message().starts_with(warning.outcome)
-    }
+test "nothing but a step or a wait moves a chain on" (choices: List<u8>) {
+  var game = Game("Good Morning")
+  game.play("wwA")
+  waved = copy game.app.attempt
+  for choice in choices.first_items(30) {
+    // A replay has its own uses for Space and the arrows.
+    keys = if game.app.mode is :replaying(_) { " adetv?b\t\r\x1b" } else { "etv?b\t\r\x1b" }
+    game.press("{Char(keys[choice % keys.size])}")
+    game.let_pass(3s)
+    expect game.app.attempt == waved
   }
 }
 
-test "the message names the bore who's watching that cell" {
-  var game = Game("Two Bores")
-  story = game.message()
-  game.play("ddd")
-  game.press("w")
-  expect game.message() == "Basil would collar you there." and game.screen.contains("Steps: 3 ")
-  game.play("ddd")
-  expect game.message() == story
-  game.press("d")
-  expect game.message() == "Cora would collar you there." and game.screen.contains("Steps: 6 ")
+test "undo takes back a step, a beat of the chain or the wave itself" {
+  expect screen_after("ww  ddu") == screen_after("ww  d")
+  expect screen_after("ww  du") == screen_after("ww  ")
+  expect screen_after("ww  u") == screen_after("ww")
+  expect screen_after("u") == screen_after("")
 }
 
-test "a refused step leaves the chain as it is" {
-  var game = Game("Market Day")
-  game.play("ddsdddwdK")
-  game.press("d")
-  expect game.message() == quill_would and game.screen.contains("Steps: 8 ")
-  expect helpers.cells_with('?', helpers.pictures(game.screen, margin: 1)).has(at(3, 3))  // Kay
-  game.press("v")
-  expect game.screen.contains("Wave 1 of 1") and game.message().starts_with("Your wave")
-  game.press("v?")
-  expect game.hint() == undo_one
+test "a bump leaves nothing to undo" { expect screen_after("wau") == screen_after("") }
+
+test "restart puts everybody back" { expect screen_after("ww  ddr") == screen_after("") }
+
+test "aiming shows who would take the wave, and can be called off" {
+  expect screen_after("ww ").contains("Wave to Ada? Ada and Bruno would wave back")
+  expect screen_after("ww " + each("d", "\t", "a")).contains("Wave to Bruno?")
+  expect screen_after("ww dd") == screen_after("ww ")
+  expect screen_after("ww {escape}") == screen_after("ww")
 }
 
-test "a hint stays up below the message, and b works" {
-  var game = Game("The Bore")
-  game.press("?")
-  game.play("dddddddwSdd")
-  game.press("d")
-  expect game.screen.contains("Steps: 10 ")
-  expect game.message() == quill_would and game.hint() == undo_one
-  game.press("b")
-  expect game.screen.contains("Steps: 9 ")
-  expect game.hint() == "You can still get across, in 6 more steps. That's 2 over par."
+test "with nobody in sight, Space says so and keeps the wave" {
+  behind_the_tree = "ssss\rwwd"  // In The Bench.
+  expect screen_from_menu("{behind_the_tree} ").contains("There's nobody in sight to wave to")
+  expect screen_from_menu("{behind_the_tree}  a") == screen_from_menu("{behind_the_tree}a")
 }
 
-test "a bore who turns toward the player still collars them" {
-  var game = Game("Two Bores")
-  game.play("dddB.")
-  expect game.message().starts_with("Basil has you by the sleeve.")
+test "e shows what each person can see, and then stops" {
+  expect not screen_after("").contains("+")
+  expect screen_after("e").contains("+") and screen_after("e") != screen_after("ee")
+  expect screen_after("eee") == screen_after("")
 }
 
-test "the lane is open while the bore is distracted, and he collars whoever dawdles in it" {
-  var game = Game("The Bore")
-  game.play("ddddddSddsdddd")
-  expect game.message().starts_with("You're across, in 13 steps!")
+test "e says whose eyes it looks through" {
+  expect screen_after("e").contains("Ada can see") and screen_after("ee").contains("Bruno can see")
+}
+
+test "Esc stops looking" { expect screen_after("ww  e{escape}") == screen_after("ww  ") }
+
+test "t shows a tip until the next step" {
+  expect screen_after("t").contains("Line them up.")
+  expect screen_after("td") == screen_after("d")
+}
+
+test "the menu opens any square, and its selection wraps around" {
+  expect screen_from_menu("").contains("Was That for Me")
+  expect screen_from_menu("s\r").starts_with("╭ Behind You")
+  expect screen_from_menu("w\r").starts_with("╭ {levels.all[levels.all.size - 1].title}")
+}
+
+test "a visit to the menu doesn't lose an unfinished square" {
+  expect screen_after("ww  d{escape}\r") == screen_after("ww  d")
+}
+
+test "a square that's been won starts afresh from the menu" {
+  var game = Game("Good Morning")
+  game.play(first_win)
+  game.press("{escape}\r")
+  expect game.screen == screen_after("")
+}
+
+test "a win leads to the next square" {
+  var game = Game("Good Morning")
+  (waits, verdict) =
+    each(("", "Nobody could have done it in fewer."), ("..", "It can be done in 14."))
+  game.play(waits + first_win)
+  expect game.screen.contains(verdict)
+  game.press("\r")
+  expect game.screen.starts_with("╭ Behind You")
+  expect screen_after("\r") == screen_after("")
+}
+
+test "the menu remembers the best win" {
+  var game = Game("Good Morning")
+  game.play("..{first_win}")
   game.press(escape)
-  expect game.screen.contains("★ The Bore")
+  expect game.screen.contains("✓ Good Morning")
 
   game.press("\r")
-  game.play("ddddddSddsdd...")
-  expect game.message().starts_with("Quill has you by the sleeve.")
+  game.play(first_win)
+  game.press("r")
+  game.play("..{first_win}")
+  game.press(escape)
+  expect game.screen.contains("★ Good Morning")
 }
 
-test "a step onto a ! is made if its bore turns away meanwhile, as Two Bores' hints need" {
-  var game = Game("Two Bores")
-  game.press("???")
-  game.play("ddddddsEssd")
-  expect helpers.cells_with('!', helpers.pictures(game.screen, margin: 1)).has(at(8, 7))
-  expect game.hint() == "Step east."
-  game.play("ddwddd")
-  expect game.message().starts_with("You're across, in 16 steps")
-}
-
-test "the message goes with the next move, bump, undo or anything that's opened" {
-  var plain = Game("The Bore"), refused = Game("The Bore")
-  plain.play(to_the_edge)
-  refused.play(to_the_edge)
-  refused.press("d")
-  expect refused.message() == quill_would
-
-  // Quill is to the north, and the water to the south.
-  keys = each("a", ".", "w", "s", "u", "r", "?", "t", "e", " ", "{escape}\r")
-  plain.press(keys)
-  refused.press(keys)
-  expect refused.screen == plain.screen
-}
-
-test "the red ground stops a step from the tip or the eyes too, and closes them as a bump does" {
-  var game = Game("The Bore")
-  game.press("??")
-  game.play(to_the_edge)
-  game.press("d")
-  screen = copy game.screen
-  game.press(each("td", "ed"))
-  expect game.screen == screen and game.message() == quill_would
-}
-
-test "under random keys, a step onto a drawn ! never collars, and a refusal changes nothing else" (
-  seed: u64,
-) {
-  var rng = random.new(seed)
-  starts = [("The Bore", "ddddddd"), ("Two Bores", "dddddd"), ("Market Day", "ddsdddwd")]
-  (title, near_a_bore) = starts[rng.below(starts.size)]
-  var game = Game(title)
-  game.play(near_a_bore)
-  game.press(" {"\t".repeat(rng.below(7))} ")
-  for _ in 0..20 {
-    if game.app.attempt.now.is_over() { game.press("u") }
-    (before, screen) = (copy game.app.attempt, copy game.screen)
-    heading = grid.walking_directions[if rng.below(2) == 0 { 1 } else { rng.below(4) }]
-    is_marked = before.now.people[you].at.next(heading) is some(cell)
-      and helpers.cells_with('!', helpers.pictures(screen, margin: 1)).has(cell)
-    game.press("{helpers.letter_for(before.now.level, :walk(heading))}")
-    is_refused = game.message().ends_with("would collar you there.")
-    if is_marked {
-      expect not game.message().contains("by the sleeve")
-      expect is_refused == (game.app.attempt == before)
-    }
-
-    if is_refused {
-      expect game.app.attempt == before
-      expect game.screen.lines()[..message_row] == screen.lines()[..message_row]
-    }
-  }
+test "a win that's one step over par gets neither the praise nor the star" {
+  var game = Game("Good Morning")
+  game.play(".{first_win}")
+  expect game.screen.contains("You're across, in 15 steps! It can be done in 14.")
+  game.press(escape)
+  expect game.screen.contains("✓ Good Morning") and not game.screen.contains("★ Good Morning")
 }

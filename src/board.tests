@@ -1,5 +1,10 @@
+import random
+import ./app { App }
 import ./helpers { after, at, cast, level_with, two_answers }
+import ./keyboard { Game, any_of, screen_after }
 import ./level { Level }
+import ./levels
+import ./replay { Scene }
 
 fn cells_with(mark: Char, square: Square, highlight: Highlight) -> List<Cell> {
   var frame = Frame.new((columns, rows))
@@ -107,6 +112,91 @@ test "a hint's mark shows in its cell alone, and hides no part of anybody" {
   for somebody in square.people {
     for position, part in before[somebody.at.index()] {
       if part != ' ' { expect now[somebody.at.index()][position] == part }
+    }
+  }
+}
+
+test "the one that a wave would be meant for is in brackets" {
+  expect screen_after("w ").contains("[A←]") and screen_after("w d").contains("[B↑]")
+}
+
+// Checks every mark on the board against the rules. `shown` has the waves that it should show, and
+// `viewer` is the person whose eyes the player is looking through.
+fn check_board(screen: Str, square: Square, shown: [Wave], viewer: Id?) {
+  (ground, people) = (square.level.ground, square.people)
+  drawn = helpers.pictures(screen, margin: 1)
+  for id, somebody in people {
+    picture = drawn[somebody.at.index()]
+    if id == you {
+      expect picture[5] == '@'
+    } else {
+      expect "{picture[5]}{picture[6]}"
+        == "{square.level.cast[id].initial()}{somebody.facing.arrow}"
+    }
+
+    expect (picture.has('/') or picture.has('\\')) == shown.any(wave => wave.by == id)
+    expect picture.has('?') == shown.any(wave => square.choice(id) == some(wave.by))
+  }
+
+  for cell in grid.cells {
+    if ground.tile(cell) is not :paving or people.any(other => other.at == cell) { continue }
+    is_covered = shown.any(wave => {
+      from = people[wave.by].at
+      sight.is_aimed_at(from, people[wave.meant_for].at, cell)
+        and sight.is_clear(ground, from, cell)
+    })
+
+    expected = if viewer is some(id) {
+      if sight.can_see(ground, people[id], cell) { '+' } else { '.' }
+    } else if square.bore_near(cell) is not none {
+      '!'
+    } else if is_covered {
+      ':'
+    } else {
+      '.'
+    }
+
+    // The dotted line to whom a wave is meant for goes over the shading.
+    mark = drawn[cell.index()][5]
+    if mark != '•' { expect (cell, mark) == (cell, expected) }
+  }
+}
+
+fn check_screen(screen: Str, app: App) {
+  now = app.attempt.now
+  match app.mode {
+    :choosing(_) => {}
+    :walking => check_board(screen, now, now.in_air(), none)
+    :looking(id) => check_board(screen, now, now.in_air(), id)
+    :aiming(id) => {
+      var waved = copy now
+      expect waved.play(:wave(id))
+      check_board(screen, waved, [Wave { by: you, meant_for: id }], none)
+    }
+    :replaying(replay) => {
+      Scene { square, wave, .. } = replay.scene()
+      check_board(screen, square, [wave], none)
+      drawn = helpers.pictures(screen, margin: 1)
+      expect helpers.cells_with('[', drawn) == [square.people[wave.meant_for].at]
+    }
+  }
+}
+
+test "the board's marks are true in any square, while walking, looking, aiming and replaying" (
+  seed: u64,
+) {
+  var rng = random.new(seed), game = Game(levels.all[rng.below(levels.all.size)].title)
+  for (count, choices) in [
+    (12, "wsddde"),
+    (1, " "),
+    (3, "\t\t "),
+    (8, "  wasde"),
+    (1, "v"),
+    (6, "d"),
+  ] {
+    for _ in 0..count {
+      game.press(any_of(edit rng, choices))
+      check_screen(game.screen, game.app)
     }
   }
 }

@@ -69,6 +69,9 @@ pub fn after(level: Level, script: Str) -> Square { attempt_after(level, script)
 pub const first_win = "{almost_first_win}d"
 pub const almost_first_win = "wAddddddddsddd"
 
+// In The Bore, this waits in the lane until Quill looks back.
+pub const collared_in_the_lane = "ddddddSddsdd..."
+
 // A wave to B is answered by B and D together. B's answer then catches C, and D's catches A.
 pub fn two_answers() -> Level {
   map = """

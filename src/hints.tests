@@ -2,7 +2,7 @@
 import random
 import ./app { App }
 import ./grid { Cell }
-import ./helpers { almost_first_win, at, attempt_after, first_win }
+import ./helpers { almost_first_win, at, attempt_after, collared_in_the_lane, first_win }
 import ./keyboard { Game, escape, message_row }
 import ./levels
 import ./solver
@@ -10,9 +10,6 @@ import ./words
 
 // What `first_win` is told.
 const praise = "You're across, in 14 steps! Nobody could have done it in fewer."
-
-// In The Bore, this waits in the lane until Quill looks back.
-const collared_in_the_lane = "ddddddSddsdd..."
 
 fn Game.marks(self) -> List<Cell> {
   helpers.cells_with('<', helpers.pictures(@screen, margin: 1))
@@ -148,18 +145,6 @@ test "another square has hints of its own" {
   var game = Game("Good Morning")
   game.press("?{escape}s\r?")
   expect game.hint() == "You can still get across, in 13 more steps. That's par."
-}
-
-test "the bottom row lists ? beside all the other keys" {
-  var game = Game("The Bore")
-  (script, listed) = each(
-    ("", "space wave  . wait  e see  t tip  ? hint  u undo"),
-    ("ddddddS", "space wait  e see  t tip  ? hint  v replay  u undo"),
-    (collared_in_the_lane, "? hint  v replay  u undo"),
-    ("ddddddSsdddddd", "enter go on  v replay  u undo"),
-  )
-  game.play(script)
-  expect game.row(23) == "{listed}  r reset  escape menu  q quit"
 }
 
 test "each press gives more away, and the third hint leads across" {

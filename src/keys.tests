@@ -1,7 +1,54 @@
-// Tries the keys that work all over the game.
+// Tries the keys that have more than one spelling, and q, which works all over the game.
 import random
 import ./helpers { first_win }
-import ./keyboard { Game, any_of, escape }
+import ./keyboard { Game, any_of, down, escape, left, right, screen_after, screen_from_menu, up }
+
+// Every key but those that quit or answer the question, with the commonest ones more than once.
+const playing_keys = "wasdddhjkl.    \t\retv?bur\x7f"
+
+test "the arrows, WASD and HJKL all walk" {
+  expect screen_after(each("d", "l", right)) == screen_after("d")
+  expect screen_after(each("dwas", "lkhj", "{right}{up}{left}{down}")) == screen_after("....")
+  expect screen_after("d") != screen_after("")
+}
+
+test "keys that arrive together do what they do one by one" (seed: u64) {
+  var rng = random.new(seed), together = Game.at_menu(), one_by_one = Game.at_menu()
+  var keys = "\r" + ["", "ww  dd", first_win.replace("A", "  ")][rng.below(3)]
+  for _ in 0..10 { keys.add(any_of(edit rng, playing_keys.replace("?", ""))) }
+  together.press_at_once(keys)
+  one_by_one.press(keys)
+  expect together.screen == one_by_one.screen
+}
+
+test "Backspace undoes" { expect screen_after("ww  d\x7f") == screen_after("ww  ") }
+
+test "Backspace undoes in a terminal that sends it as Ctrl-H, and a plain h still walks west" {
+  var game = Game("Good Morning")
+  game.press("ddd\x08")
+  expect game.screen.contains("Steps: 2 ")
+  game.press("h")
+  expect game.screen.contains("Steps: 3 ") and game.app.attempt.now.people[0].at.x == 1
+
+  game.press("r")
+  game.play(first_win)
+  game.press("\x08")
+  expect game.screen.contains("Steps: 13 ") and not game.app.attempt.now.is_won()
+}
+
+test "under random keys, the two codes for Backspace do the same on every screen" (seed: u64) {
+  var rng = random.new(seed), with_delete = Game("Good Morning"), with_ctrl_h = Game("Good Morning")
+  start = if rng.below(2) == 0 { first_win } else { "wAdd" }
+  with_delete.play(start)
+  with_ctrl_h.play(start)
+  for _ in 0..20 {
+    key = any_of(edit rng, "{playing_keys}{escape}qn\x7f\x7f\x7f\x7f")
+    with_delete.press(key)
+    with_ctrl_h.press(key.replace("\x7f", "\x08"))
+    expect with_ctrl_h.screen == with_delete.screen
+    if with_delete.has_quit() { return }
+  }
+}
 
 const question = "Nothing is saved. Quit? Press y or n."
 
@@ -38,22 +85,6 @@ test "before any square is crossed, q quits at once" {
   game.press("q")
   expect game.has_quit()
 }
-
-test "Backspace undoes in a terminal that sends it as Ctrl-H, and a plain h still walks west" {
-  var game = Game("Good Morning")
-  game.press("ddd\x08")
-  expect game.screen.contains("Steps: 2 ")
-  game.press("h")
-  expect game.screen.contains("Steps: 3 ") and game.app.attempt.now.people[0].at.x == 1
-
-  game.press("r")
-  game.play(first_win)
-  game.press("\x08")
-  expect game.screen.contains("Steps: 13 ") and not game.app.attempt.now.is_won()
-}
-
-// Every key but those that quit or answer the question, with the commonest ones more than once.
-const playing_keys = "wasdddhjkl.    \t\retv?bur\x7f"
 
 test "with a ✓ or a ★, q alone never ends the game, and declining changes nothing" (seed: u64) {
   var rng = random.new(seed), game = Game("Good Morning")
@@ -115,25 +146,22 @@ test "in a terminal that's too small, q quits at once, and a hidden question can
   expect game.has_quit()
 }
 
-test "under random keys, the two codes for Backspace do the same on every screen" (seed: u64) {
-  var rng = random.new(seed), with_delete = Game("Good Morning"), with_ctrl_h = Game("Good Morning")
-  start = if rng.below(2) == 0 { first_win } else { "wAdd" }
-  with_delete.play(start)
-  with_ctrl_h.play(start)
-  for _ in 0..20 {
-    key = any_of(edit rng, "{playing_keys}{escape}qn\x7f\x7f\x7f\x7f")
-    with_delete.press(key)
-    with_ctrl_h.press(key.replace("\x7f", "\x08"))
-    expect with_ctrl_h.screen == with_delete.screen
-    if with_delete.has_quit() { return }
-  }
+test "a terminal of any size can be drawn on, and takes q" (columns: u8, rows: u8) {
+  var game = Game.at_menu(columns, rows)
+  game.press("\r")
+  expect game.screen.contains("Make Ada wave") == (columns >= 80 and rows >= 24)
+  game.press("q")
+  expect game.has_quit()
 }
 
-test "keys that arrive together do what they do one by one" (seed: u64) {
-  var rng = random.new(seed), together = Game.at_menu(), one_by_one = Game.at_menu()
-  var keys = "\r" + ["", "ww  dd", first_win.replace("A", "  ")][rng.below(3)]
-  for _ in 0..10 { keys.add(any_of(edit rng, playing_keys.replace("?", ""))) }
-  together.press_at_once(keys)
-  one_by_one.press(keys)
-  expect together.screen == one_by_one.screen
+test "a terminal that's too small says so, and only takes q" {
+  var game = Game.at_menu(60, 20)
+  game.press("\rdd")
+  expect game.screen.contains("at least 80 by 24")
+  game.resize(80, 24)
+  expect game.screen == screen_from_menu("")
+
+  game.resize(60, 20)
+  game.press("q")
+  expect game.has_quit()
 }
