@@ -1,7 +1,7 @@
 // Tries the rules of the interface through the game's keys: moving, aiming, looking, the menu and
 // the awards.
 import ./helpers { first_win }
-import ./keyboard { Game, escape, screen_after, screen_from_menu }
+import ./keyboard { Game, escape, left, right, screen_after, screen_from_menu }
 
 test "the edge and the scenery are in the way" {
   expect screen_after("a") == screen_after("")
@@ -41,6 +41,13 @@ test "aiming shows who would take the wave, and can be called off" {
   expect screen_after("ww {escape}") == screen_after("ww")
 }
 
+test "Enter waves too, and the wave takes no step" {
+  var game = Game("Good Morning")
+  game.press("w \r")
+  expect game.message() == "You wave to Ada. Ada and Bruno wonder: was that for me?"
+  expect game.screen.contains("Steps: 1 ")
+}
+
 test "with nobody in sight, Space says so and keeps the wave" {
   behind_the_tree = "ssss\rwwd"  // In The Bench.
   expect screen_from_menu("{behind_the_tree} ").contains("There's nobody in sight to wave to")
@@ -64,10 +71,33 @@ test "t shows a tip until the next step" {
   expect screen_after("td") == screen_after("d")
 }
 
+test "Esc over the tip opens the menu, which puts away the hint that the tip hid" {
+  var game = Game("Good Morning")
+  story = game.message()
+  game.press("?tt")
+  expect game.message().starts_with("Tip: ") and game.hint() == ""
+  game.press(escape)
+  expect game.screen == screen_from_menu("")
+  game.press("\r")
+  expect game.message() == story and game.hint() == ""
+}
+
+test "Esc over the eyes stays in the square, and brings back the hint that they hid" {
+  var game = Game("Good Morning")
+  game.press("?e{escape}")
+  expect game.screen.starts_with("╭ Good Morning")
+  expect game.hint() == "You can still get across, in 14 more steps. That's par."
+}
+
 test "the menu opens any square, and its selection wraps around" {
   expect screen_from_menu("").contains("Was That for Me")
   expect screen_from_menu("s\r").starts_with("╭ Behind You")
   expect screen_from_menu("w\r").starts_with("╭ {levels.all[levels.all.size - 1].title}")
+}
+
+test "Right and Left move the menu's selection too, and Space opens a square" {
+  screen = screen_from_menu("{right}{right}{left} ")
+  expect screen.starts_with("╭ Behind You") and screen.contains("Steps: 0 ")
 }
 
 test "a visit to the menu doesn't lose an unfinished square" {
@@ -90,6 +120,20 @@ test "a win leads to the next square" {
   game.press("\r")
   expect game.screen.starts_with("╭ Behind You")
   expect screen_after("\r") == screen_after("")
+}
+
+test "a win in the last square leads to the menu, even if the others haven't been crossed" {
+  var game = Game("Market Day")
+  afresh = copy game.screen
+  game.play("ddsdLddsddddwddd")
+  expect game.message().starts_with("You're across, in 15 steps!")
+  game.press("\r")
+
+  // The other star is in the key below the list.
+  expect game.screen.contains("★ Market Day") and game.screen.count("★") == 2
+  expect not game.screen.contains("Every square crossed.")
+  game.press("\r")
+  expect game.screen == afresh
 }
 
 test "the menu remembers the best win" {

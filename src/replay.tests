@@ -1,7 +1,7 @@
 // Tries the replay through the game's keys, and checks what it says against what really happened.
 import random
 import ./board
-import ./keyboard { Game, any_of, escape, left, right, screen_after }
+import ./keyboard { Game, any_of, down, escape, left, right, screen_after, up }
 import ./levels
 import ./person { Id }
 
@@ -32,6 +32,15 @@ test "the replay plays by itself, stops at the end and can be played again" {
 
   game.press(" ")
   expect game.screen.contains("Wave 1 of 3")
+}
+
+test "Up and Down step through the replay as Left and Right do, and stop at its end" {
+  var game = Game("Good Morning")
+  game.play("wA.")
+  for (key, wave) in [("v", 1), (right, 2), (down, 3), (down, 3), (up, 2), (left, 1)] {
+    game.press(key)
+    expect game.screen.contains("Wave {wave} of 3")
+  }
 }
 
 test "a replay that's paused or stepped by hand stays put, and goes on from there" {

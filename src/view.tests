@@ -70,3 +70,11 @@ test "the bottom row lists ? beside all the other keys" {
   game.play(script)
   expect game.row(23) == "{listed}  r reset  escape menu  q quit"
 }
+
+test "a larger terminal centers the game" {
+  var game = Game("Good Morning")
+  small = copy game.screen
+  game.resize(100, 30)
+  indented = small.lines().map(line => if line.is_empty() { "" } else { " ".repeat(10) + line })
+  expect game.screen.trim_end() == "\n\n\n" + indented.join("\n")
+}

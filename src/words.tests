@@ -1,4 +1,5 @@
 import ./helpers { after, cast, level_with, two_answers }
+import ./keyboard { Game }
 import ./levels
 import ./solver
 
@@ -90,6 +91,17 @@ test "the narration says who is waving to whom, and who will answer" {
   expect narration(after(friends, "A...")) == "A beams at B! Nobody is going to answer."
 }
 
+test "a sitter is said to be up, and a walker to stop" {
+  var game = Game("The Bench")
+  game.play("dddL.")
+  expect game.message() == "Lou is up, and waves at you. Olga wonders: was that for me?"
+
+  game = Game("The Post")
+  game.play("ddddddddd....Uadd")
+  expect game.message()
+    == "Tom stops to wave at Vic. Una waves back at Vic. Vic wonders: was that for me?"
+}
+
 test "the preview says so if nobody would wave back" {
   turned_away = level_with("@ . . A . . . . . . . . >", [cast("A", :bystander, :east)])
   expect aim(after(turned_away, "A"), 1) == "Wave to A? Nobody would wave back."
@@ -98,6 +110,17 @@ test "the preview says so if nobody would wave back" {
 test "a player who is collared is told by whom" {
   watched = level_with("@ . . . B . . . . . . . >", [cast("B", :bore, :west)])
   expect narration(after(watched, "d")).starts_with("B has you by the sleeve.")
+}
+
+test "the bore's anecdote goes by the steps" {
+  var game = Game("The Bore")
+  (waits, steps, anecdote) = each(
+    ("", 14, "People think that all gravel is the same."),
+    (".", 15, "Did I ever tell you about my gutters?"),
+  )
+  game.play(waits + helpers.collared_in_the_lane)
+  expect game.message().starts_with("Quill has you by the sleeve. \"{anecdote}\"")
+  expect game.screen.contains("Steps: {steps} ")
 }
 
 test "a player who can't get past the bore in time is told to give up" {
