@@ -9,35 +9,46 @@ import ./square { Move, Square }
 
 pub type LevelId = Int where 0 <= it < levels.all.size
 
+// What's on the screen.
 pub type Mode =
   | choosing(LevelId)  // The menu is open, with this square selected.
-  | walking
+  | walking(Notice?)
   | aiming(Id)   // The player is choosing whom to wave to.
   | looking(Id)  // The board shows what this person can see.
+  | reading_tip
   | replaying(Replay)
+  | asking_to_quit(over: Mode)  // What was on the screen waits behind the question.
+
+// Why a key did nothing. It's shown in place of the narration until the player moves, bumps into
+// something, undoes, asks for a hint or opens something else.
+pub type Notice = nobody_in_sight | would_collar(Id)
+
+fn Mode.hides_hint(self) -> Bool {
+  match self {
+    :walking(_) | :aiming(_) => false
+    :choosing(_) | :looking(_) | :reading_tip | :replaying(_) => true
+    :asking_to_quit(over) => over.hides_hint()
+  }
+}
 
 pub table Award | symbol: Str {
   crossed       | "✓"
   star          | "★"
 }
 
-pub type Notice = tip | nobody_in_sight | would_collar(Id)
-
-// `notice` is shown in place of the narration until the next key. `awards` has the best that
-// each square has earned. While `is_asking_to_quit`, all the rest waits as it is.
+// `awards` has the best that each square has earned.
 pub type App {
   pub readonly level_id: LevelId = 0,
   pub readonly awards: Map<LevelId, Award> = Map(),
   pub readonly attempt: Attempt,
   pub readonly mode: Mode = :choosing(0),
-  pub readonly notice: Notice? = none,
   pub readonly hints: Hints = Hints(),
-  pub is_asking_to_quit: Bool = false,
 }
 
 pub fn App.new() -> App { App { attempt: Attempt(levels.all[0]) } }
 
-pub fn App.set_mode(edit self, take mode: Mode) { (@mode, @notice) = (mode, none) }
+// Closes whatever is open, and drops any notice.
+pub fn App.back_to_square(edit self) { @mode = :walking(none) }
 
 // Makes a move, unless the red ground stops it.
 pub fn App.play(edit self, move: Move) {
@@ -56,8 +67,8 @@ pub fn App.play(edit self, move: Move) {
 
   // A step that the red ground stops changes nothing but the message. Any other move is played.
   claim match (old @attempt).now.bore_in_way(move) {
-    some(bore) => identical(self, App { ..old self, mode: :walking, notice: :would_collar(bore) })
-    none => @attempt.now == (old @attempt).now.after(move) and @notice is none
+    some(bore) => identical(self, App { ..old self, mode: :walking(some(:would_collar(bore))) })
+    none => @attempt.now == (old @attempt).now.after(move) and @mode is :walking(none)
   }
 
   // Nobody is collared for stepping onto ground that was already red.
@@ -65,12 +76,12 @@ pub fn App.play(edit self, move: Move) {
     @attempt.now.captor() is none or (old @attempt).now.captor() is not none
   }
 
-  @set_mode(:walking)
   if @attempt.now.bore_in_way(move) is some(bore) {
-    @notice = :would_collar(bore)
+    @mode = :walking(:would_collar(bore))
     return
   }
 
+  @back_to_square()
   @attempt.play(move)
   @hints.follow(@attempt.now)
   if @attempt.now.is_won() {
@@ -81,10 +92,7 @@ pub fn App.play(edit self, move: Move) {
 
 spec fn App.has_star(self, id: LevelId) -> Bool { @awards.get(id) is some(:star) }
 
-pub fn App.show_tip(edit self) {
-  @set_mode(:walking)
-  @notice = :tip
-}
+pub fn App.show_tip(edit self) { @mode = :reading_tip }
 
 // Shows the next hint, or brings back the one that the tip or the eyes are hiding.
 pub fn App.ask_for_hint(edit self) {
@@ -92,25 +100,21 @@ pub fn App.ask_for_hint(edit self) {
   claim identical(@attempt, old @attempt)
 
   // Over the tip or the eyes it shows the same hint, or else the first, so it can't cost a star.
-  claim if (old @mode) is :looking(_) or (old @notice) is some(:tip) {
+  claim if (old @mode) is :looking(_) | :reading_tip {
     @hints.current == some((old @hints.current) else :distance)
       and @hints.has_helped == old @hints.has_helped
   }
 
-  claim @mode is :walking and @notice is none
+  claim @mode is :walking(none)
 
-  is_hidden = @hints.current is not none and @advice() is none
-  @set_mode(:walking)
+  is_hidden = @hints.current is not none and @mode.hides_hint()
+  @back_to_square()
   if not is_hidden { @hints.ask(@attempt.now) }
 }
 
-// What the hint says, if one is showing. The tip, the eyes and the replay hide it.
+// What the hint says, if one is showing.
 pub fn App.advice(self) -> Advice? {
-  if @mode is :walking | :aiming(_) and @notice != some(:tip) {
-    @hints.advice(@attempt)
-  } else {
-    none
-  }
+  if @mode.hides_hint() { none } else { @hints.advice(@attempt) }
 }
 
 // Makes the undos that the hint asks for, if it asks for any.
@@ -133,7 +137,7 @@ pub fn App.back_up(edit self) {
 }
 
 pub fn App.open_menu(edit self) {
-  @set_mode(:choosing(@level_id))
+  @mode = :choosing(@level_id)
   @hints.put_away()
 }
 
@@ -149,7 +153,7 @@ pub fn App.enter_level(edit self, id: LevelId) {
   }
 
   @level_id = id
-  @set_mode(:walking)
+  @back_to_square()
 }
 
 // After the last square, this goes back to the menu.
@@ -166,12 +170,12 @@ fn neighbor(position: Size, count: Size, direction: Direction) -> Size {
 }
 
 pub fn App.undo(edit self) {
-  @set_mode(:walking)
+  @back_to_square()
   @attempt.undo()
 }
 
 pub fn App.restart(edit self) {
-  @set_mode(:walking)
+  @back_to_square()
   @attempt.restart()
   @hints.restart()
 }
@@ -179,7 +183,7 @@ pub fn App.restart(edit self) {
 // Looks through the next person's eyes, or stops looking after the last.
 pub fn App.look(edit self) {
   next = 1 + if @mode is :looking(id) { id } else { you }
-  @set_mode(if next < @attempt.now.people.size { :looking(next) } else { :walking })
+  @mode = if next < @attempt.now.people.size { :looking(next) } else { :walking(none) }
 }
 
 // Everybody whom the player could wave to, from left to right.
@@ -190,10 +194,9 @@ fn App.targets(self) -> List<Id> {
 }
 
 pub fn App.start_aiming(edit self) {
-  @set_mode(:walking)
-  match @targets().first() {
-    some(first) => @mode = :aiming(first)
-    none => @notice = :nobody_in_sight
+  @mode = match @targets().first() {
+    some(first) => :aiming(first)
+    none => :walking(:nobody_in_sight)
   }
 }
 
@@ -204,17 +207,29 @@ pub fn App.move_aim(edit self, direction: Direction) {
   @mode = :aiming(targets[neighbor(position, targets.size, direction)])
 }
 
-// The square to draw. While the player is aiming, that's how it would be just after the wave.
-pub fn App.preview(self) -> Square {
+// The square as it would be just after a wave to this person.
+pub fn App.preview(self, target: Id) -> Square {
   var square = copy @attempt.now
-  if @mode is :aiming(id) { _ = square.play(:wave(id)) }
+  _ = square.play(:wave(target))
   square
 }
 
 pub fn App.start_replay(edit self) {
-  if Replay.of(@attempt) is some(replay) { @set_mode(:replaying(replay)) }
+  if Replay.of(@attempt) is some(replay) { @mode = :replaying(replay) }
 }
 
 pub fn App.edit_replay(edit self, change: fn(edit Replay)) {
   if edit @mode is :replaying(replay) { change(edit replay) }
+}
+
+// Returns true if the game may end at once. A player who has crossed a square has something to
+// lose, so they're asked first.
+pub fn App.try_to_quit(edit self) -> Bool {
+  if @awards.is_empty() { return true }
+  @mode = :asking_to_quit(@mode)
+  false
+}
+
+pub fn App.decline_to_quit(edit self) {
+  if @mode is :asking_to_quit(over) { @mode = over }
 }

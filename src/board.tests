@@ -165,8 +165,8 @@ fn check_board(screen: Str, square: Square, shown: [Wave], viewer: Id?) {
 fn check_screen(screen: Str, app: App) {
   now = app.attempt.now
   match app.mode {
-    :choosing(_) => {}
-    :walking => check_board(screen, now, now.in_air(), none)
+    :choosing(_) | :asking_to_quit(_) => {}
+    :walking(_) | :reading_tip => check_board(screen, now, now.in_air(), none)
     :looking(id) => check_board(screen, now, now.in_air(), id)
     :aiming(id) => {
       var waved = copy now

@@ -427,8 +427,8 @@ type Model { level: Int = 0, has_seen_advice: Bool = false }
 // Follows a key that took the game from `before` to `now`.
 fn Model.follow(edit self, key: Char, before: App, now: App, chart: Chart) {
   square = now.attempt.now
-  is_on_foot = before.mode is :walking | :looking(_)
-  was_hidden = @level > 0 and (before.mode is :looking(_) or before.notice is some(:tip))
+  is_on_foot = before.mode is :walking(_) | :looking(_) | :reading_tip
+  was_hidden = @level > 0 and before.mode is :looking(_) | :reading_tip
   if key == '?' and is_on_foot and not square.is_won() and not was_hidden {
     @level = if chart.steps_left(square) is none and @level > 0 { 0 } else { (@level + 1) % 4 }
     if @level == 2 and square.chain is not none { @level = 3 }
@@ -436,7 +436,8 @@ fn Model.follow(edit self, key: Char, before: App, now: App, chart: Chart) {
 
   if @level == 2 and square.chain is not none { @level = 1 }
   if square.is_won() or now.mode is :choosing(_) { @level = 0 }
-  is_reopened = before.mode is :choosing(_) and now.mode is :walking and before.attempt.now.is_won()
+  is_reopened =
+    before.mode is :choosing(_) and now.mode is :walking(_) and before.attempt.now.is_won()
   if (key == 'r' and is_on_foot) or is_reopened { self = Model {} }
 }
 
@@ -516,7 +517,7 @@ test "under random keys, the hints follow the game and never move anybody" {
     model.follow(key, before, game.app, chart)
     model.check(game, chart)
     square = game.app.attempt.now
-    if square.is_won() and game.app.mode is :walking {
+    if square.is_won() and game.app.mode is :walking(_) {
       expect game.message().contains("with help") == model.has_seen_advice
       if square.steps == puzzle.par and not model.has_seen_advice { has_star = true }
     }

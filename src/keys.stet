@@ -8,27 +8,24 @@ import ./person { Id }
 // How long the replay shows each wave.
 const scene_time = 2500ms
 
-// The keys of a game that's on the screen, and isn't asking whether to quit.
+// The keys of a game that's on the screen.
 pub fn handle(edit app: App) {
   match app.mode {
     :choosing(id) => handle_menu(edit app, id)
-    :walking | :looking(_) => handle_square(edit app)
+    :walking(_) | :looking(_) | :reading_tip => handle_square(edit app)
     :aiming(target) => handle_aiming(edit app, target)
     :replaying(replay) => handle_replay(edit app, replay.is_playing)
+    :asking_to_quit(_) => return  // The question takes its keys from inside its own box.
   }
 
   // The hint that asks for this key says so, which leaves room on the bottom row.
   if is_typed("b") { app.back_up() }
-  if ui.is_pressed(:char('q'), help: "quit") {
-    if app.awards.is_empty() { ui.quit() } else { app.is_asking_to_quit = true }
-  }
+  if ui.is_pressed(:char('q'), help: "quit") and app.try_to_quit() { ui.quit() }
 }
 
 pub fn handle_question(edit app: App) {
   if ui.is_pressed(:char('y'), help: "quit") { ui.quit() }
-  if ui.is_pressed(:char('n'), help: "stay") or ui.is_pressed(:escape) {
-    app.is_asking_to_quit = false
-  }
+  if ui.is_pressed(:char('n'), help: "stay") or ui.is_pressed(:escape) { app.decline_to_quit() }
 }
 
 // A player who can't see the square shouldn't be able to move in it, and couldn't read a question.
@@ -56,7 +53,7 @@ fn handle_square(edit app: App) {
   if ui.is_pressed(:char('u'), help: "undo") or is_backspace() { app.undo() }
   if ui.is_pressed(:char('r'), help: "reset") { app.restart() }
   if app.mode is :looking(_) {
-    if ui.is_pressed(:escape, help: "back") { app.set_mode(:walking) }
+    if ui.is_pressed(:escape, help: "back") { app.back_to_square() }
   } else if ui.is_pressed(:escape, help: "menu") {
     app.open_menu()
   }
@@ -79,7 +76,7 @@ fn handle_aiming(edit app: App, target: Id) {
   if ui.is_pressed(:char(' '), help: "wave") or ui.is_pressed(:enter) { app.play(:wave(target)) }
   if ui.is_pressed(:tab, help: "somebody else") { app.move_aim(:east) }
   if pressed_direction() is some(direction) { app.move_aim(direction) }
-  if ui.is_pressed(:escape, help: "not yet") { app.set_mode(:walking) }
+  if ui.is_pressed(:escape, help: "not yet") { app.back_to_square() }
 }
 
 fn handle_replay(edit app: App, is_playing: Bool) {
@@ -97,7 +94,7 @@ fn handle_replay(edit app: App, is_playing: Bool) {
     app.edit_replay((edit replay) => replay.step(direction is :east | :south))
   }
 
-  if ui.is_pressed(:escape, help: "back") or is_typed("v") { app.set_mode(:walking) }
+  if ui.is_pressed(:escape, help: "back") or is_typed("v") { app.back_to_square() }
 }
 
 // The arrows, WASD and HJKL all work.

@@ -1,7 +1,7 @@
 // What the screen shows.
 import extra/term_ui as ui
 import extra/tui { Style }
-import ./app { App }
+import ./app { App, Mode }
 import ./board { Highlight }
 import ./chain { Wave }
 import ./grid { Cell }
@@ -24,22 +24,11 @@ pub fn show(edit app: App) {
     } else {
       margins = (Size((columns - screen_columns) / 2), Size((rows - screen_rows) / 2))
       ui.column(height: :fill, padding: margins, () => {
-        match app.mode {
-          :choosing(id) => menu.show(app, id)
-          :walking => play_screen(app, :waves, walking_message(app))
-          :aiming(id) => play_screen(
-            app,
-            :meaning_of(Wave { by: you, meant_for: id }),
-            words.aim(app.preview(), id),
-          )
-          :looking(id) => play_screen(app, :view_of(id), words.view(app.attempt.now, id))
-          :replaying(replay) => replay_screen(replay)
-        }
-
+        screen_for(app, app.mode)
         ui.key_help()
       })
 
-      if app.is_asking_to_quit { quit_question(edit app) } else { keys.handle(edit app) }
+      if app.mode is :asking_to_quit(_) { quit_question(edit app) } else { keys.handle(edit app) }
     }
   })
 }
@@ -51,20 +40,29 @@ fn quit_question(edit app: App) {
   })
 }
 
-fn walking_message(app: App) -> Text {
-  match app.notice {
-    some(:tip) => "Tip: {app.attempt.now.level.tip}"
-    some(:nobody_in_sight) => "There's nobody in sight to wave to from here."
-    some(:would_collar(bore)) => "{words.name(app.attempt.now, bore)} would collar you there."
-    none => words.narration(app.attempt.now, app.hints.has_helped)
+fn screen_for(app: App, mode: Mode) {
+  now = app.attempt.now
+  match mode {
+    :choosing(id) => menu.show(app, id)
+    :walking(none) => play_screen(app, now, :waves, words.narration(now, app.hints.has_helped))
+    :walking(some(notice)) => play_screen(app, now, :waves, words.notice(now, notice))
+    :aiming(id) => {
+      (preview, wave) = (app.preview(id), Wave { by: you, meant_for: id })
+      play_screen(app, preview, :meaning_of(wave), words.aim(preview, id))
+    }
+    :looking(id) => play_screen(app, now, :view_of(id), words.view(now, id))
+    :reading_tip => play_screen(app, now, :waves, words.tip(now))
+    :replaying(replay) => replay_screen(replay)
+    :asking_to_quit(over) => screen_for(app, over)
   }
 }
 
-fn play_screen(app: App, highlight: Highlight, message: Str) {
+// `on_board` is the square to draw. The panel and the hint are always about the square as it is.
+fn play_screen(app: App, on_board: Square, highlight: Highlight, message: Str) {
   (square, advice) = (app.attempt.now, app.advice())
   board_screen(
     square.level.title,
-    app.preview(),
+    on_board,
     highlight,
     advice?.mark(),
     message,

@@ -1,4 +1,5 @@
 // Puts what's happening in a square into words.
+import ./app { Notice }
 import ./chain { Wave }
 import ./hints { Advice }
 import ./level { Goal }
@@ -45,6 +46,15 @@ pub fn aim(preview: Square, target: Id) -> Text {
 
 pub fn view(square: Square, id: Id) -> Text {
   "{name(square, id)} can see a wave from anywhere that's marked +."
+}
+
+pub fn tip(square: Square) -> Text { "Tip: {square.level.tip}" }
+
+pub fn notice(square: Square, given: Notice) -> Text {
+  match given {
+    :nobody_in_sight => "There's nobody in sight to wave to from here."
+    :would_collar(bore) => "{name(square, bore)} would collar you there."
+  }
 }
 
 pub fn hint(square: Square, given: Advice) -> Text {
