@@ -1,5 +1,6 @@
 // The state of the interface, and what the player can do to it.
 import ./attempt { Attempt }
+import ./awards { Award, Win }
 import ./grid { Direction }
 import ./hints { Advice, Hints }
 import ./levels
@@ -29,11 +30,6 @@ fn Mode.hides_hint(self) -> Bool {
     :choosing(_) | :looking(_) | :reading_tip | :replaying(_) => true
     :asking_to_quit(over) => over.hides_hint()
   }
-}
-
-pub table Award | symbol: Str {
-  crossed       | "✓"
-  star          | "★"
 }
 
 // `awards` has the best that each square has earned.
@@ -84,9 +80,9 @@ pub fn App.play(edit self, move: Move) {
   @back_to_square()
   @attempt.play(move)
   @hints.follow(@attempt.now)
-  if @attempt.now.is_won() {
-    edit best = @awards.get_or_insert(@level_id, :crossed)
-    if @attempt.now.steps <= @attempt.now.level.par and not @hints.has_helped { best = :star }
+  if Win.of(@attempt.now, @hints.has_helped) is some(win) {
+    edit best = @awards.get_or_insert(@level_id, win.award)
+    if best is not :star { best = win.award }
   }
 }
 

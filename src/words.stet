@@ -1,5 +1,6 @@
 // Puts what's happening in a square into words.
 import ./app { Notice }
+import ./awards { Win }
 import ./chain { Wave }
 import ./hints { Advice }
 import ./level { Goal }
@@ -122,7 +123,7 @@ fn excuse(scene: Scene) -> Text {
 }
 
 pub fn narration(square: Square, had_help: Bool = false) -> Text {
-  if square.is_won() { return victory(square, had_help) }
+  if Win.of(square, had_help) is some(win) { return victory(square, win) }
 
   if square.captor() is some(bore) { return capture(square, bore) }
   chain = square.chain else {
@@ -164,13 +165,11 @@ fn capture(square: Square, bore: Id) -> Text {
   "{name(square, bore)} has you by the sleeve. \"{anecdote}\"\nThere goes the afternoon. Undo with u, or restart with r."
 }
 
-fn victory(square: Square, had_help: Bool) -> Text {
-  verdict = if had_help {
-    ", with help."
-  } else if square.steps <= square.level.par {
-    "! Nobody could have done it in fewer."
-  } else {
-    "! It can be done in {square.level.par}."
+fn victory(square: Square, win: Win) -> Text {
+  verdict = match win {
+    :in_par => "! Nobody could have done it in fewer."
+    :over_par => "! It can be done in {square.level.par}."
+    :with_help => ", with help."
   }
 
   "You're across, in {square.steps} steps{verdict}\nPress v to see whom each wave was meant for, or Enter to go on."
