@@ -92,6 +92,31 @@ pub fn two_answers() -> Level {
   ])
 }
 
+pub fn two_in_line() -> Level {
+  level_with(". B . @ . . A . . . . . >", [
+    cast("A", :acquaintance, :west),
+    cast("B", :acquaintance, :east),
+  ])
+}
+
+pub fn pair_of(role: Role) -> Level {
+  level_with("B . @ . . . A . . . . . >", [cast("A", role, :west), cast("B", role, :east)])
+}
+
+// The bore looks south, across the way to the gate.
+pub fn bore_by_the_gate() -> Level {
+  level_with("A . . . . . . . . . B . . . . . . . . @ . . . . . >", [
+    cast("A", :bystander, :east),
+    cast("B", :bore, :south),
+  ])
+}
+
+pub fn postal_round() -> Level {
+  level_with("# . A _ . # . . . . . . > . . . . . . . . . . . . . . . . @", [
+    cast("A", :postman, :east),
+  ])
+}
+
 // Cuts a drawn board into the eight characters of each cell, in reading order. The board starts
 // `margin` from the top and the left of the screen.
 pub fn pictures(screen: Str, margin: Size) -> List<List<Char>> {

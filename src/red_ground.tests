@@ -1,10 +1,45 @@
-// Walks up to the red ground through the game's keys.
+// Tries the red ground in small squares, and then walks up to it through the game's keys.
 import random
 import ./grid
-import ./helpers { at }
+import ./helpers { after, at, bore_by_the_gate, cast, level_with }
 import ./keyboard { Game, escape, message_row }
 import ./levels
-import ./person { you }
+
+test "a step into a bore's earshot would end the game, so that bore is in its way" {
+  edge = after(bore_by_the_gate(), "dd")
+  expect edge.captor() is none and edge.bore_in_way(:walk(:east)) == 2
+  expect edge.bore_in_way(each(Move.wait, Move.walk(:west), Move.wave(1))) is none
+
+  var square = after(bore_by_the_gate(), "ddd")
+  expect square.captor() == 2 and not square.is_won()
+  expect not square.play(each(Move.wait, Move.walk(:west), Move.wave(1)))
+}
+
+test "being collared in the gateway isn't a win" {
+  expect after(level_with("@ . > . . . B", [cast("B", :bore, :west)]), "Bdd").is_won()
+  expect not after(level_with("@ . > . . B", [cast("B", :bore, :west)]), "Bdd").is_won()
+}
+
+test "a red gateway is in the way, but scenery or a person in earshot is just a bump" {
+  bore = cast("B", :bore, :west)
+  expect Square(level_with("@ > . . B", [bore])).bore_in_way(:walk(:east)) == 1
+
+  (row, others) =
+    each(("@ ~ . . B", [bore][..]), ("@ A . . B", [bore, cast("A", :bystander, :east)][..]))
+  expect Square(level_with(row, others)).bore_in_way(:walk(:east)) is none
+}
+
+test "of two bores who watch a cell, the first in the cast is in the way" {
+  (a, b) = (cast("A", :bore, :west), cast("B", :bore, :west))
+  level = level_with("@ . . . A . . . . . . . > . . . . B", each([a, b], [b, a]))
+  expect Square(level).bore_in_way(:walk(:east)) == 1
+}
+
+test "a bore who turns during the step is still in the way, if it's to face the player" {
+  level = level_with("@ . . . B . . . . . . . >", [cast("B", :bore, :west)])
+  waved = after(level, "B")
+  expect waved.choice(1) == you and waved.bore_in_way(:walk(:east)) == 1
+}
 
 const quill_would = "Quill would collar you there."
 const undo_one = "You can't get across from here. Press b to undo 1 move."

@@ -1,4 +1,6 @@
 // One moment in a square, and the rules that lead to the next. It knows nothing about the screen.
+part goals, red_ground, roles
+
 import ./chain { Chain, Wave }
 import ./grid { Cell, Heading }
 import ./level { Goal, Level }
@@ -37,91 +39,11 @@ pub fn Square.new(level: Level) -> Square {
 
 pub fn Square.ids(self) -> List<Id> { List.filled_by(@people.size, id => id) }
 
-pub fn Square.has_every_goal(self) -> Bool { @level.goals.all(goal => @achieved.has(goal)) }
-
 pub fn Square.is_at_gate(self) -> Bool { @level.ground.tile(@people[you].at) is :gate }
 
 pub fn Square.is_won(self) -> Bool { @is_at_gate() and @has_every_goal() and @captor() is none }
 
-// Returns a bore who would collar the player in this cell.
-pub fn Square.bore_near(self, cell: Cell) -> Id? {
-  for id, character in @level.cast {
-    if character.role is :bore and sight.is_in_earshot(@level.ground, @people[id], cell) {
-      return id
-    }
-  }
-
-  none
-}
-
-pub fn Square.captor(self) -> Id? {
-  // The player is collared just when they're in a bore's earshot, and by such a bore.
-  claim (result is not none) == any id in 0..@people.size { @can_collar(id) }
-  claim if result is some(id) { id < @people.size and @can_collar(id) }
-
-  @bore_near(@people[you].at)
-}
-
-spec fn Square.can_collar(self, id: Id) -> Bool {
-  @level.cast[id].role is :bore and sight.is_in_earshot(@level.ground, @people[id], @people[you].at)
-}
-
-// Returns the bore whose red ground stops this move: a step into their earshot that would get the
-// player collared. A bore who turns away during the step doesn't stop it, and the best way across
-// Two Bores depends on that.
-pub fn Square.bore_in_way(self, move: Move) -> Id? {
-  // It's just the steps onto open red ground that would end with the player collared.
-  claim (result is not none)
-    == (move is :walk(heading)
-      and not @is_over()
-      and @has_room(you, heading)
-      and @is_red_toward(heading)
-      and @after(move).captor() is not none)
-
-  // The bore is one who is watching that cell.
-  claim if result is some(id) {
-    move is :walk(heading)
-      and @people[you].at.next(heading) is some(to)
-      and id < @people.size
-      and @is_watching(id, to)
-  }
-
-  :walk(heading) = move else return none
-  bore = try @bore_near(try @people[you].at.next(heading))
-  var next = copy self
-  if next.play(move) and next.captor() is not none { bore } else { none }
-}
-
-// Whether some bore is watching the cell next to the player.
-pub spec fn Square.is_red_toward(self, heading: Heading) -> Bool {
-  @people[you].at.next(heading) is some(to) and any id in 0..@people.size { @is_watching(id, to) }
-}
-
-spec fn Square.is_watching(self, id: Id, cell: Cell) -> Bool {
-  @level.cast[id].role is :bore and sight.is_in_earshot(@level.ground, @people[id], cell)
-}
-
 pub fn Square.is_over(self) -> Bool { @is_won() or @captor() is not none }
-
-// Returns whether the chain has ended without doing what some goal needs.
-pub fn Square.is_hopeless(self) -> Bool {
-  // `play` claims that a hopeless square stays so. Together, these say that it's really lost.
-  claim if result { not @has_every_goal() and not @is_won() }
-
-  @chain is some(chain)
-    and chain.is_over()
-    and not @level.goals.all(goal => @achieved.has(goal) or @is_on_its_way(goal))
-}
-
-// Returns whether a goal needs no more waves, but only time.
-fn Square.is_on_its_way(self, goal: Goal) -> Bool {
-  match goal {
-    :get_wave(id) | :distract(id) => @has_waved(id)
-    :stop_at_door(_) => false
-    :empty_bench => @ids().all(id => not @is_seated(id) or @has_waved(id))
-    :reunite(a, b) | :bring_together(a, b) => @have_noticed(a, b)
-  }
-}
 
 pub fn Square.can_wave_to(self, id: Id) -> Bool {
   @chain is none
@@ -295,53 +217,6 @@ fn Square.wave_to(edit self, id: Id) -> Bool {
   true
 }
 
-// What somebody does in one step, apart from answering a wave.
-fn Square.act(edit self, id: Id) {
-  require id < @people.size
-
-  claim @people.size == (old @people).size
-  claim every other in 0..@people.size {
-    if other != id or id == you { @people[other].at == (old @people)[other].at }
-  }
-
-  claim blocks_apart((old @people)[id].at, @people[id].at) <= 1
-
-  claim if @level.cast[id].role is :sitter and not @has_waved(id) {
-    @people[id].at == (old @people)[id].at
-  }
-
-  is_answering = @is_waving(id)
-  edit distracted_for = @people[id].distracted_for
-  distracted_for = if is_answering { person.distraction_steps } else { max(distracted_for - 1, 0) }
-  is_distracted = distracted_for > 0
-  match @level.cast[id].role {
-    :player | :bystander | :acquaintance | :old_friend => {}
-    :walker | :postman => if not is_distracted { @stroll(id) }
-    :bore => if not is_distracted { @people[id].facing = @level.cast[id].facing }
-    :sitter => if @is_seated(id) and @has_waved(id) { _ = @step(id, @level.cast[id].facing) }
-    :shy => if @has_found_partner(id) and not is_answering {
-      @approach(id, level.partner(@level.cast, id))
-    }
-  }
-}
-
-// A walker goes up and down one line, and spends a step turning around when the way is blocked.
-fn Square.stroll(edit self, id: Id) {
-  outward = @level.cast[id].facing
-  heading = if @people[id].is_walking_back { outward.opposite() } else { outward }
-  if @step(id, heading) { return }
-  @people[id].is_walking_back = not @people[id].is_walking_back
-  @people[id].facing = heading.opposite()
-}
-
-fn Square.approach(edit self, id: Id, other: Id) {
-  (from, to) = (@people[id].at, @people[other].at)
-  match paths.first_step(from, to, cell => @is_free(cell)) {
-    some(direction) => _ = @step(id, direction)
-    none => @people[id].facing = from.direction_to(to)
-  }
-}
-
 fn Square.turn_heads(edit self) {
   claim @people.size == (old @people).size
   claim every id in 0..@people.size { @people[id].at == (old @people)[id].at }
@@ -351,19 +226,6 @@ fn Square.turn_heads(edit self) {
   }
 }
 
-fn Square.meets(self, goal: Goal) -> Bool {
-  match goal {
-    :get_wave(id) | :distract(id) => @has_waved(id)
-    :stop_at_door(id) => @is_waving(id) and @level.ground.tile(@people[id].at) is :doormat
-    :empty_bench => not @ids().any(id => @is_seated(id))
-    :reunite(a, b) => @have_noticed(a, b)
-    :bring_together(a, b) =>
-      @have_noticed(a, b) and @people[a].at.distance_squared(@people[b].at) == 1
-  }
-}
-
-pub fn Square.is_seated(self, id: Id) -> Bool { @level.ground.tile(@people[id].at) is :bench }
-
 fn Square.is_waving(self, id: Id) -> Bool { @in_air().any(wave => wave.by == id) }
 
 pub fn Square.has_waved(self, id: Id) -> Bool {
@@ -372,13 +234,6 @@ pub fn Square.has_waved(self, id: Id) -> Bool {
 
 pub fn Square.has_answered(self, id: Id, waver: Id) -> Bool {
   @chain is some(chain) and chain.waves.has(Wave { by: id, meant_for: waver })
-}
-
-// Two people have noticed each other once each has answered the other.
-fn Square.have_noticed(self, a: Id, b: Id) -> Bool { @has_answered(a, b) and @has_answered(b, a) }
-
-pub fn Square.has_found_partner(self, id: Id) -> Bool {
-  @level.cast[id].role is :old_friend | :shy and @have_noticed(id, level.partner(@level.cast, id))
 }
 
 // This is the only way that anybody moves. It returns false if the way is blocked.
