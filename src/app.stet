@@ -68,7 +68,7 @@ pub fn App.play(edit self, move: Move) {
   }
 
   // Nobody is collared for stepping onto ground that was already red.
-  claim if move is :walk(heading) and (old @attempt).now.is_red_toward(heading) {
+  claim if move is :walk(heading) and (old @attempt).now.is_red_ground_toward(heading) {
     @attempt.now.captor() is none or (old @attempt).now.captor() is not none
   }
 

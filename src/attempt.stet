@@ -28,7 +28,8 @@ pub spec fn Attempt.moment(self, moves: Int) -> Square {
 
 pub fn Attempt.new(level: Level) -> Attempt { Attempt { now: Square(level) } }
 
-// A move that isn't possible leaves nothing to undo.
+// A move that isn't possible leaves nothing to undo. Like `Square.play`, this makes a step that the
+// red ground stops, so a player's move has to come through `App.play`.
 pub fn Attempt.play(edit self, move: Move) {
   // The move is made by the square's own rules, so all that's claimed of those holds in play.
   claim @now == (old self).now.after(move)

@@ -29,7 +29,7 @@ table sprite(tile: Tile) -> Sprite {
 
 // Shading on the open ground. Each kind has its own dots too, for a terminal with no colors.
 table Shade  | dots: Str | color: u8 | background: u8 {
-  in_earshot | " !  "    | 203       | 52
+  red_ground | " !  "    | 203       | 52
   in_view    | " +  "    | 73        | 23
   in_wave    | " :  "    | 179       | 58
 }
@@ -110,7 +110,10 @@ fn sprite_at(square: Square, cell: Cell, highlight: Highlight) -> Sprite {
 }
 
 fn shade_at(square: Square, cell: Cell, highlight: Highlight) -> Shade? {
-  if square.bore_near(cell) is not none and highlight is not :view_of(_) { return :in_earshot }
+  if square.red_ground_owner(cell) is not none and highlight is not :view_of(_) {
+    return :red_ground
+  }
+
   match highlight {
     :view_of(id) => if sight.can_see(square.level.ground, square.people[id], cell) {
       return :in_view

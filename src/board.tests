@@ -73,7 +73,7 @@ test "two people have hearts once they've noticed each other" {
   expect cells_with('♥', after(level, "A..."), :waves) == [at(0, 0), at(6, 0)]
 }
 
-test "a bore's earshot is red, even in the gateway, where there's no mark for it" {
+test "the red ground is drawn red, even in the gateway, where there's no mark for it" {
   square = Square(level_with("@ . . . . . . . . B . . >", [cast("B", :bore, :east)]))
   red = 52  // Dark red, among a terminal's 256 colors.
   expect grid.cells.filter(cell => sprite_at(square, cell, :waves).background == red)
@@ -148,7 +148,7 @@ fn check_board(screen: Str, square: Square, shown: [Wave], viewer: Id?) {
 
     expected = if viewer is some(id) {
       if sight.can_see(ground, people[id], cell) { '+' } else { '.' }
-    } else if square.bore_near(cell) is not none {
+    } else if square.red_ground_owner(cell) is not none {
       '!'
     } else if is_covered {
       ':'

@@ -38,6 +38,9 @@ data WayIn { from: Size, steps: Size }
 
 // Plays out every way from the start, and then works backward from the wins. That takes a quarter
 // of a second in the largest square, so keep the result.
+//
+// It also plays the steps that the red ground stops. None is ever advised, but only because they
+// all lose, as `square.a_stopped_step_loses` proves.
 pub fn Chart.new(level: Level) -> Chart {
   start = Square(level)
   var indexes = Map.of_pairs([(situation(start), 0)]), ways_in: List<List<WayIn>> = [[]]

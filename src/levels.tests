@@ -25,13 +25,13 @@ test "a bore is really in the way: nobody strolls past one to the gate" {
   puzzle = all[each(0..all.size)]
   start = Square(puzzle)
   gate = grid.cells.first_where(cell => puzzle.ground.tile(cell) is :gate) else panic("no gate")
-  is_safe = start.bore_near(gate) is none
+  is_safe = start.red_ground_owner(gate) is none
     and paths.first_step(
       start.people[0].at,
       gate,
       cell => puzzle.ground.tile(cell).is_walkable
         and not start.people.any(other => other.at == cell)
-        and start.bore_near(cell) is none,
+        and start.red_ground_owner(cell) is none,
     ) is not none
   expect is_safe == not puzzle.cast.any(character => character.role is :bore)
 }

@@ -19,6 +19,9 @@ fn situation(square: Square) -> Situation {
 }
 
 // Tries every way to walk and wait. This runs for each frame, so it starts with the likeliest.
+//
+// It also tries the steps that the red ground stops. They can't change the answer, but only because
+// they all lose, as `square.a_stopped_step_loses` proves.
 pub fn can_be_won(start: Square) -> Bool {
   require start.chain is some(chain) and chain.is_over()
 

@@ -5,7 +5,7 @@ import ./helpers { after, at, bore_by_the_gate, cast, level_with }
 import ./keyboard { Game, escape, message_row }
 import ./levels
 
-test "a step into a bore's earshot would end the game, so that bore is in its way" {
+test "a step onto a bore's red ground would end the game, so that bore is in its way" {
   edge = after(bore_by_the_gate(), "dd")
   expect edge.captor() is none and edge.bore_in_way(:walk(:east)) == 2
   expect edge.bore_in_way(each(Move.wait, Move.walk(:west), Move.wave(1))) is none
@@ -20,7 +20,7 @@ test "being collared in the gateway isn't a win" {
   expect not after(level_with("@ . > . . B", [cast("B", :bore, :west)]), "Bdd").is_won()
 }
 
-test "a red gateway is in the way, but scenery or a person in earshot is just a bump" {
+test "a red gateway is in the way, but scenery or a person on the red ground is just a bump" {
   bore = cast("B", :bore, :west)
   expect Square(level_with("@ > . . B", [bore])).bore_in_way(:walk(:east)) == 1
 
@@ -29,7 +29,7 @@ test "a red gateway is in the way, but scenery or a person in earshot is just a 
   expect Square(level_with(row, others)).bore_in_way(:walk(:east)) is none
 }
 
-test "of two bores who watch a cell, the first in the cast is in the way" {
+test "of two bores whose red ground has a cell, the first in the cast is in the way" {
   (a, b) = (cast("A", :bore, :west), cast("B", :bore, :west))
   level = level_with("@ . . . A . . . . . . . > . . . . B", each([a, b], [b, a]))
   expect Square(level).bore_in_way(:walk(:east)) == 1
@@ -89,7 +89,7 @@ test "whatever a story or a tip says about the red ground or being collared real
   }
 }
 
-test "the message names the bore who's watching that cell" {
+test "the message names the bore whose red ground it is" {
   var game = Game("Two Bores")
   story = game.message()
   game.play("ddd")

@@ -57,11 +57,11 @@ spec fn is_in_cone(aim_x: Int, aim_y: Int, x: Int, y: Int) -> Bool {
   dot > 0 and 10 * dot * dot >= 9 * (aim_x * aim_x + aim_y * aim_y) * (x * x + y * y)
 }
 
-// A bore's voice carries a little over three cells.
-const earshot_squared = 10
+// A bore's red ground reaches a little over three cells.
+const red_ground_reach_squared = 10
 
 // A bore collars anybody who is close by, and within 45 degrees of straight ahead.
-pub fn is_in_earshot(ground: Ground, bore: Person, cell: Cell) -> Bool {
+pub fn is_on_red_ground(ground: Ground, bore: Person, cell: Cell) -> Bool {
   // Nobody is collared behind the bore's back, or through a wall.
   claim if result { can_see(ground, bore, cell) }
   claim result
@@ -72,7 +72,7 @@ pub fn is_in_earshot(ground: Ground, bore: Person, cell: Cell) -> Bool {
   (dx, dy) = (cell.x - bore.at.x, cell.y - bore.at.y)
   ahead = dx * bore.facing.dx + dy * bore.facing.dy
   sideways = (dx * bore.facing.dy - dy * bore.facing.dx).abs()
-  0 < bore.at.distance_squared(cell) <= earshot_squared
+  0 < bore.at.distance_squared(cell) <= red_ground_reach_squared
     and sideways <= ahead
     and is_clear(ground, bore.at, cell)
 }

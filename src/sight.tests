@@ -36,9 +36,9 @@ test "a wave spreads as it goes, and carries on past its target" {
   expect not is_aimed_at(at(2, 4), at(4, 4), each(at(1, 4), at(4, 3), at(7, 2), at(2, 0)))
 }
 
-test "a bore's earshot is a short wedge in front of him" {
+test "a bore's red ground is a short wedge in front of him" {
   ground = ground_with([])
   bore = Person { at: at(5, 4), facing: :east }
-  expect is_in_earshot(ground, bore, each(at(6, 4), at(6, 3), at(7, 6), at(8, 3)))
-  expect not is_in_earshot(ground, bore, each(at(5, 3), at(6, 2), at(8, 2), at(9, 4), at(4, 4)))
+  expect is_on_red_ground(ground, bore, each(at(6, 4), at(6, 3), at(7, 6), at(8, 3)))
+  expect not is_on_red_ground(ground, bore, each(at(5, 3), at(6, 2), at(8, 2), at(9, 4), at(4, 4)))
 }

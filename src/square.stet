@@ -98,7 +98,8 @@ pub fn Square.takers(self, waver: Id) -> List<Id> {
   @ids().filter(id => @choice(id) == some(waver))
 }
 
-// Returns false, and changes nothing, if the move isn't possible or the game is over.
+// Returns false, and changes nothing, if the move isn't possible or the game is over. This
+// does make a step that the red ground stops, which gets the player collared: see red_ground.stet.
 pub fn Square.play(edit self, move: Move) -> Bool {
   claim result or identical(self, old self)
   claim if move is :wait { result == not (old self).is_over() }
