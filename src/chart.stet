@@ -1,39 +1,36 @@
-// The shortest way to win from every position of one square.
+// The shortest way to win from every position of one square, which is what the hints go by.
+//
+// A chart is too slow to make unasked, so there's none until the first hint. That's why the
+// narration has a smaller search of its own, in outlook.stet.
 import ./chain { Wave }
 import ./grid { Cell }
-import ./level { Goal, Level }
-import ./outlook
-import ./person { Id, Person, you }
+import ./level { Level }
+import ./person { Id, you }
+import ./situation { Situation }
 import ./square { Move, Square }
 
-// `fewest_steps` has just the situations that can be won.
-pub type Chart { fewest_steps: Map<Situation, Size> }
+// `fewest_steps` has just the positions that can be won.
+pub type Chart { fewest_steps: Map<Position, Size> }
 
-// All that the future depends on. The way that the player faces doesn't count.
-data Situation {
-  player: Cell,
-  others: List<Person>,
-  waves: List<Wave>,
-  in_air: Size,
-  achieved: List<Goal>,
-}
+// A chart covers every chain, so it has to tell them apart too.
+data Position { situation: Situation, waves: List<Wave>, in_air: Size }
 
-fn situation(square: Square) -> Situation {
-  Situation {
-    player: square.people[you].at,
-    others: square.people[you + 1..],
+fn Position.of(square: Square) -> Position {
+  Position {
+    situation: Situation.of(square),
     waves: square.chain?.waves else [],
     in_air: square.in_air().size,
-    achieved: square.achieved,
   }
 }
 
-// The moves to try. Of two that are equally good, the earlier one is advised.
+// The moves to try, in the order that a hint prefers them when they're equally good.
 fn moves_from(square: Square) -> List<Move> {
-  square.ids().filter(id => square.can_wave_to(id)).map(id => Move.wave(id)) + outlook.moves
+  square.ids().filter(id => square.can_wave_to(id)).map(id => Move.wave(id)) + other_moves
 }
 
-// A move that leads to a situation, from the one that has this index. A wave takes no steps.
+const other_moves: List<Move> = [:walk(:east), :walk(:north), :walk(:south), :walk(:west), :wait]
+
+// A move that leads to a position, from the one that has this index. A wave takes no steps.
 data WayIn { from: Size, steps: Size }
 
 // Plays out every way from the start, and then works backward from the wins. That takes a quarter
@@ -43,7 +40,7 @@ data WayIn { from: Size, steps: Size }
 // all lose, as `square.a_stopped_step_loses` proves.
 pub fn Chart.new(level: Level) -> Chart {
   start = Square(level)
-  var indexes = Map.of_pairs([(situation(start), 0)]), ways_in: List<List<WayIn>> = [[]]
+  var indexes = Map.of_pairs([(Position.of(start), 0)]), ways_in: List<List<WayIn>> = [[]]
   var pending: List<(Size, Square)> = [(0, start)], wins = List<Size>()
   while pending.pop() is some((from, square)) {
     if square.is_won() { wins.push(from) }
@@ -51,7 +48,7 @@ pub fn Chart.new(level: Level) -> Chart {
       var next = copy square
       if not next.play(move) or next.is_hopeless() { continue }
       (to, steps) =
-        (indexes.get_or_insert(situation(next), ways_in.size), next.steps - square.steps)
+        (indexes.get_or_insert(Position.of(next), ways_in.size), next.steps - square.steps)
       if to == ways_in.size {
         ways_in.push([])
         pending.push((to, next))
@@ -62,7 +59,7 @@ pub fn Chart.new(level: Level) -> Chart {
   }
 
   distances = distances_to(wins, ways_in)
-  var fewest_steps = Map<Situation, Size>()
+  var fewest_steps = Map<Position, Size>()
   for found, index in indexes {
     if distances[index] is some(steps) { fewest_steps[found] = steps }
   }
@@ -70,7 +67,7 @@ pub fn Chart.new(level: Level) -> Chart {
   Chart { fewest_steps }
 }
 
-// Returns the fewest steps from each situation to one of the wins, or none if there's no way.
+// Returns the fewest steps from each position to one of the wins, or none if there's no way.
 fn distances_to(wins: [Size], ways_in: [List<WayIn>]) -> List<Size?> {
   var distances: List<Size?> = List.filled(ways_in.size, none), queue = Deque<(Size, Size)>()
   for win in wins { queue.push_back((win, 0)) }
@@ -88,7 +85,7 @@ fn distances_to(wins: [Size], ways_in: [List<WayIn>]) -> List<Size?> {
 }
 
 // Returns none if no moves can win. `square` has to come from the chart's own level.
-pub fn Chart.steps_left(self, square: Square) -> Size? { @fewest_steps.get(situation(square)) }
+pub fn Chart.steps_left(self, square: Square) -> Size? { @fewest_steps.get(Position.of(square)) }
 
 // Returns the next move of a shortest win.
 pub fn Chart.best_move(self, square: Square) -> Move {

@@ -1,24 +1,16 @@
-// Looks ahead from the end of a chain, to see whether the square can still be won.
-import ./grid { Cell }
-import ./level { Goal }
-import ./person { Person, you }
+// Looks ahead from the end of a chain, so that the narration can say whether to give up.
+//
+// chart.stet knows that too, but takes up to a quarter of a second, and is only made for a hint.
+// This has no waves to try and stops at the first win, so it's quick enough for every frame.
+import ./grid
+import ./person { you }
+import ./situation { Situation }
 import ./square { Move, Square }
 
-// Every move but a wave, in the order that a hint prefers them.
-pub const moves: List<Move> = [:walk(:east), :walk(:north), :walk(:south), :walk(:west), :wait]
+// The order of these doesn't change the answer.
+const moves: List<Move> = grid.walking_directions.map(heading => Move.walk(heading)) + [:wait]
 
-// All that the future depends on once a chain is over. The way that the player faces doesn't count.
-data Situation { player: Cell, others: List<Person>, achieved: List<Goal> }
-
-fn situation(square: Square) -> Situation {
-  Situation {
-    player: square.people[you].at,
-    others: square.people[you + 1..],
-    achieved: square.achieved,
-  }
-}
-
-// Tries every way to walk and wait. This runs for each frame, so it starts with the likeliest.
+// Tries every way to walk and wait. It starts with the likeliest, since it runs for each frame.
 //
 // It also tries the steps that the red ground stops. They can't change the answer, but only because
 // they all lose, as `square.a_stopped_step_loses` proves.
@@ -34,7 +26,7 @@ pub fn can_be_won(start: Square) -> Bool {
     if lead.square.is_won() { return true }
     for move in moves {
       var square = copy lead.square
-      if square.play(move) and seen.add(situation(square)) {
+      if square.play(move) and seen.add(Situation.of(square)) {
         // The steps count too, or the search would hang about at the near side of a pond.
         cost = square.steps + square.people[you].at.distance_squared(gate)
         pending.push(Lead { square, cost }, is_likelier)

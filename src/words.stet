@@ -138,12 +138,13 @@ pub fn narration(square: Square, had_help: Bool = false) -> Text {
     return "The waving has died down, and you've had your one wave. Undo with u, or restart with r."
   }
 
-  if chain.is_over() { return "The waving has died down. {advice(square)}" }
+  if chain.is_over() { return "The waving has died down. {prospects(square)}" }
   "{chain.in_air().map(wave => action(square, wave)).join(" ")} {doubts(square)}"
 }
 
-// A wait may let a bore look back or two people block the way, so it's only advised at the gate.
-fn advice(square: Square) -> Text {
+// What's left to do once the chain has ended. A wait may let a bore look back or two people block
+// the way, so it's only suggested at the gate.
+fn prospects(square: Square) -> Text {
   if not outlook.can_be_won(square) {
     return "You can't get across any more. Undo with u, or restart with r."
   }

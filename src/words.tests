@@ -143,7 +143,7 @@ test "a player who has no step to spare isn't told to wait" {
   expect narration(after(market_day, script)).lower_ascii().ends_with("head for the gate.")
 }
 
-test "wherever a chain has ended in any square, the advice is sound" {
+test "wherever a chain has ended in any square, the player is rightly told to go on or give up" {
   set_time_limit(120s)
   for position in solver.positions(levels.all[each(0..levels.all.size)]) {
     square = position.square
