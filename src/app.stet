@@ -1,9 +1,9 @@
 // The state of the interface, and what the player can do to it.
 import ./attempt { Attempt }
 import ./awards { Award, Win }
-import ./grid { Direction }
 import ./hints { Advice, Hints }
 import ./levels
+import ./neighbor { Neighbor }
 import ./person { Id, you }
 import ./replay { Replay }
 import ./square { Move, Square }
@@ -137,9 +137,9 @@ pub fn App.open_menu(edit self) {
   @hints.put_away()
 }
 
-pub fn App.move_selection(edit self, direction: Direction) {
+pub fn App.move_selection(edit self, to: Neighbor) {
   :choosing(id) = @mode else return
-  @mode = :choosing(neighbor(id, levels.all.size, direction))
+  @mode = :choosing(to.in_ring(id, levels.all.size))
 }
 
 // Going back to the latest square carries on from where the player left it, unless it's won.
@@ -158,11 +158,6 @@ pub fn App.next_level(edit self) {
     some(next) => @enter_level(next)
     none => @open_menu()
   }
-}
-
-// The next position in a list that wraps around. Right and down go forward.
-fn neighbor(position: Size, count: Size, direction: Direction) -> Size {
-  (position + if direction is :east | :south { 1 } else { -1 }).floor_mod(count)
 }
 
 pub fn App.undo(edit self) {
@@ -196,11 +191,11 @@ pub fn App.start_aiming(edit self) {
   }
 }
 
-pub fn App.move_aim(edit self, direction: Direction) {
+pub fn App.move_aim(edit self, to: Neighbor) {
   :aiming(id) = @mode else return
   targets = @targets()
   position = targets.find(id) else panic("the aim is always on a target")
-  @mode = :aiming(targets[neighbor(position, targets.size, direction)])
+  @mode = :aiming(targets[to.in_ring(position, targets.size)])
 }
 
 // The square as it would be just after a wave to this person.

@@ -3,6 +3,7 @@
 import extra/term_ui as ui
 import ./app { App, LevelId }
 import ./grid { Heading }
+import ./neighbor { Neighbor }
 import ./person { Id }
 
 // How long the replay shows each wave.
@@ -34,7 +35,7 @@ pub fn handle_too_small() {
 }
 
 fn handle_menu(edit app: App, id: LevelId) {
-  if pressed_direction() is some(direction) { app.move_selection(direction) }
+  if pressed_neighbor() is some(to) { app.move_selection(to) }
   if ui.is_pressed(:enter, help: "play") or is_typed(" ") { app.enter_level(id) }
 }
 
@@ -74,8 +75,8 @@ fn handle_walking(edit app: App) {
 
 fn handle_aiming(edit app: App, target: Id) {
   if ui.is_pressed(:char(' '), help: "wave") or ui.is_pressed(:enter) { app.play(:wave(target)) }
-  if ui.is_pressed(:tab, help: "somebody else") { app.move_aim(:east) }
-  if pressed_direction() is some(direction) { app.move_aim(direction) }
+  if ui.is_pressed(:tab, help: "somebody else") { app.move_aim(:next) }
+  if pressed_neighbor() is some(to) { app.move_aim(to) }
   if ui.is_pressed(:escape, help: "not yet") { app.back_to_square() }
 }
 
@@ -88,22 +89,26 @@ fn handle_replay(edit app: App, is_playing: Bool) {
     app.edit_replay((edit replay) => replay.toggle())
   }
 
-  if ui.is_pressed(:left, help: "earlier") { app.edit_replay((edit replay) => replay.step(false)) }
-  if ui.is_pressed(:right, help: "later") { app.edit_replay((edit replay) => replay.step(true)) }
-  if pressed_direction() is some(direction) {
-    app.edit_replay((edit replay) => replay.step(direction is :east | :south))
+  if pressed_neighbor(left_help: "earlier", right_help: "later") is some(to) {
+    app.edit_replay((edit replay) => replay.step(to))
   }
 
   if ui.is_pressed(:escape, help: "back") or is_typed("v") { app.back_to_square() }
 }
 
 // The arrows, WASD and HJKL all work.
-fn pressed_direction() -> Heading? {
+fn pressed_direction(left_help: Str = "", right_help: Str = "") -> Heading? {
   if ui.is_pressed(:up) or is_typed("wk") { return :north }
   if ui.is_pressed(:down) or is_typed("sj") { return :south }
-  if ui.is_pressed(:left) or is_typed("ah") { return :west }
-  if ui.is_pressed(:right) or is_typed("dl") { return :east }
+  if ui.is_pressed(:left, help: left_help) or is_typed("ah") { return :west }
+  if ui.is_pressed(:right, help: right_help) or is_typed("dl") { return :east }
   none
+}
+
+// In a list, right and down go forward.
+fn pressed_neighbor(left_help: Str = "", right_help: Str = "") -> Neighbor? {
+  direction = try pressed_direction(left_help, right_help)
+  if direction is :east | :south { :next } else { :previous }
 }
 
 // Some terminals send Backspace as Ctrl-H.

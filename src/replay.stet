@@ -1,6 +1,7 @@
 // Goes back over a chain one wave at a time, to show whom each was meant for.
 import ./attempt { Attempt, is_answered }
 import ./chain { Wave }
+import ./neighbor { Neighbor }
 import ./square { Square }
 
 // A wave, and the square as it was while that wave was in the air. `is_pending` means that it
@@ -72,11 +73,10 @@ pub fn Replay.tick(edit self) {
   if @is_at_end() { @is_playing = false }
 }
 
-// Stepping by hand pauses the replay.
-pub fn Replay.step(edit self, is_forward: Bool) {
+// Stepping by hand pauses the replay, and stops at either end.
+pub fn Replay.step(edit self, to: Neighbor) {
   @is_playing = false
-  if is_forward and not @is_at_end() { @position += 1 }
-  if not is_forward and @position > 0 { @position -= 1 }
+  if 0 <= @position + to.offset < @scenes.size { @position += to.offset }
 }
 
 // At the end, this plays it again from the start.

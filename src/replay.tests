@@ -34,6 +34,11 @@ test "the replay plays by itself, stops at the end and can be played again" {
   expect game.screen.contains("Wave 1 of 3")
 }
 
+test "the bottom row lists the replay's keys" {
+  expect screen_after("w  v").lines()[23].trim()
+    == "space pause  left earlier  right later  escape back  q quit"
+}
+
 test "Up and Down step through the replay as Left and Right do, and stop at its end" {
   var game = Game("Good Morning")
   game.play("wA.")
