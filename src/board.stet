@@ -47,7 +47,7 @@ pub fn badge_style(id: Id) -> Style {
 pub type Highlight = waves | view_of(Id) | meaning_of(Wave)
 
 // `mark` is the place that a hint says to wave from.
-pub fn draw(edit frame: Frame, square: Square, highlight: Highlight, mark: Cell? = none) {
+pub fn draw(edit frame: Frame, square: Square, highlight: Highlight, mark: Cell?) {
   for cell in grid.cells {
     look = sprite_at(square, cell, highlight)
     style = Style { color: :numbered(look.color), background: :numbered(look.background) }

@@ -8,7 +8,7 @@ import ./replay { Scene }
 
 fn cells_with(mark: Char, square: Square, highlight: Highlight) -> List<Cell> {
   var frame = Frame.new((columns, rows))
-  draw(edit frame, square, highlight)
+  draw(edit frame, square, highlight, mark: none)
   helpers.cells_with(mark, helpers.pictures(frame.text(), margin: 0))
 }
 
@@ -104,7 +104,7 @@ test "a hint's mark shows in its cell alone, and hides no part of anybody" {
   )
   (square, mark) = (after(level, script), at(each(0..grid.width), 0))
   var plain = Frame.new((columns, rows)), marked = Frame.new((columns, rows))
-  draw(edit plain, square, highlight)
+  draw(edit plain, square, highlight, mark: none)
   draw(edit marked, square, highlight, mark)
   (before, now) = (helpers.pictures(plain.text(), 0), helpers.pictures(marked.text(), 0))
   expect helpers.cells_with('<', now) == [mark]

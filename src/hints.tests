@@ -354,12 +354,12 @@ test "the longest message in any square fits whole above a hint" {
   // Once a chain has ended, the message is one of a few short ones, which are slow to work out.
   longest = solver.positions(puzzle)
       .filter(position => position.square.chain?.is_over() != true and not position.square.is_won())
-      .max_by(position => words.narration(position.square).size)
+      .max_by(position => words.narration(position.square, had_help: false).size)
     else panic("there's always the start")
   var game = Game(puzzle.title)
   game.press("?")
   game.play(longest.script)
-  expect game.message() == words.narration(longest.square).replace("\n", " ")
+  expect game.message() == words.narration(longest.square, had_help: false).replace("\n", " ")
   expect game.hint().contains("get across")
 }
 

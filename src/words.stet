@@ -122,7 +122,7 @@ fn excuse(scene: Scene) -> Text {
   "{if is_pending { "was about to choose" } else { "chose" }} {name(square, rival)}'s wave over it"
 }
 
-pub fn narration(square: Square, had_help: Bool = false) -> Text {
+pub fn narration(square: Square, had_help: Bool) -> Text {
   if Win.of(square, had_help) is some(win) { return victory(square, win) }
 
   if square.captor() is some(bore) { return capture(square, bore) }

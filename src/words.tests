@@ -3,6 +3,9 @@ import ./keyboard { Game }
 import ./levels
 import ./solver
 
+// What a player who has had no help is told.
+fn narrated(square: Square) -> Text { narration(square, had_help: false) }
+
 // A scene that the attempt has since moved on from.
 fn earlier(square: Square, wave: Wave) -> Scene {
   Scene { square: Frozen.of(square), wave, is_pending: false }
@@ -32,10 +35,10 @@ test "somebody who can't see a wave never saw it, even while it's still in the a
 
 test "once the waving is over, the player is only sent to the gate if there's a way to it" {
   open = level_with("@ . . . . > . . . . . . B", [cast("B", :bore, :west)])
-  expect narration(after(open, each("B..", "B..dddd"))).ends_with("Head for the gate.")
+  expect narrated(after(open, each("B..", "B..dddd"))).ends_with("Head for the gate.")
 
   watched = level_with("@ . . . . . . . . . > . B", [cast("B", :bore, :west)])
-  expect narration(after(watched, "B..")).contains("You can't get across any more.")
+  expect narrated(after(watched, "B..")).contains("You can't get across any more.")
 }
 
 test "the replay names everybody who took a wave by mistake, and nobody else" {
@@ -64,10 +67,10 @@ test "the replay blames each mistake on the wave that caused it" {
 
 test "the player is told to give up only when waiting can't help" {
   pair = level_with("B . @ . . . A . . . . . >", [cast("A", :shy, :west), cast("B", :shy, :east)])
-  expect narration(after(pair, "dddAs.")).contains("you've had your one wave. Undo with u")
-  expect narration(after(pair, "A...."))
+  expect narrated(after(pair, "dddAs.")).contains("you've had your one wave. Undo with u")
+  expect narrated(after(pair, "A...."))
     == "The waving has died down. Give them room, and head for the gate."
-  expect narration(after(helpers.level_named("Two Shy People"), "ssddIwwwdddddddddd"))
+  expect narrated(after(helpers.level_named("Two Shy People"), "ssddIwwwdddddddddd"))
     == "The waving has died down. Give them time."
 }
 
@@ -86,9 +89,9 @@ test "the narration says who is waving to whom, and who will answer" {
     cast("A", :old_friend, :west),
     cast("B", :old_friend, :east),
   ])
-  expect narration(after(friends, "A.")) == "A waves back at you. B wonders: was that for me?"
-  expect narration(after(friends, "A..")) == "B waves back at A. A wonders: was that for me?"
-  expect narration(after(friends, "A...")) == "A beams at B! Nobody is going to answer."
+  expect narrated(after(friends, "A.")) == "A waves back at you. B wonders: was that for me?"
+  expect narrated(after(friends, "A..")) == "B waves back at A. A wonders: was that for me?"
+  expect narrated(after(friends, "A...")) == "A beams at B! Nobody is going to answer."
 }
 
 test "a sitter is said to be up, and a walker to stop" {
@@ -109,7 +112,7 @@ test "the preview says so if nobody would wave back" {
 
 test "a player who is collared is told by whom" {
   watched = level_with("@ . . . B . . . . . . . >", [cast("B", :bore, :west)])
-  expect narration(after(watched, "d")).starts_with("B has you by the sleeve.")
+  expect narrated(after(watched, "d")).starts_with("B has you by the sleeve.")
 }
 
 test "the bore's anecdote goes by the steps" {
@@ -126,21 +129,21 @@ test "the bore's anecdote goes by the steps" {
 test "a player who can't get past the bore in time is told to give up" {
   // Quill looks back in two steps, and the gate is ten away.
   square = after(helpers.level_named("The Bore"), "ssdsdQdwwwsw")
-  expect narration(square).ends_with("Undo with u, or restart with r.")
+  expect narrated(square).ends_with("Undo with u, or restart with r.")
 }
 
 test "a player who is cut off from the gate for good is told to give up" {
   // Hal and Ivy are going to meet on the bridge, and Quill has looked back.
   (title, script) = each(("Two Shy People", "ssIwwwwwsws"), ("Market Day", "ssddQwwwwwswsws"))
   square = after(helpers.level_named(title), script)
-  expect narration(square).ends_with("Undo with u, or restart with r.")
+  expect narrated(square).ends_with("Undo with u, or restart with r.")
 }
 
 test "a player who has no step to spare isn't told to wait" {
   (market_day, script) = (helpers.level_named("Market Day"), "sdddLdsdddwd.")
   expect after(market_day, "{script}dddd").is_won()
   expect after(market_day, "{script}.dd").captor() is not none
-  expect narration(after(market_day, script)).lower_ascii().ends_with("head for the gate.")
+  expect narrated(after(market_day, script)).lower_ascii().ends_with("head for the gate.")
 }
 
 test "wherever a chain has ended in any square, the player is rightly told to go on or give up" {
@@ -148,7 +151,7 @@ test "wherever a chain has ended in any square, the player is rightly told to go
   for position in solver.positions(levels.all[each(0..levels.all.size)]) {
     square = position.square
     if square.is_over() or square.chain?.is_over() != true { continue }
-    (place, told) = ("{square.level.title}: {position.script}", narration(square))
+    (place, told) = ("{square.level.title}: {position.script}", narrated(square))
     expect (place, told.ends_with("Undo with u, or restart with r."))
       == (place, not position.can_be_won)
     if told.contains("time") {
