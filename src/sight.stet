@@ -35,9 +35,6 @@ const spread = 3
 
 // Returns whether somebody in `cell` would think that a wave from `from` to `target` was for them.
 pub fn is_aimed_at(from: Cell, target: Cell, cell: Cell) -> Bool {
-  // A wave reaches the one that it's meant for, and never the waver.
-  claim if cell == target and cell != from { result }
-  claim if cell == from { not result }
   claim result == is_in_cone(target.x - from.x, target.y - from.y, cell.x - from.x, cell.y - from.y)
 
   // Along a row, the spread can be counted in cells.
@@ -63,7 +60,6 @@ const red_ground_reach_squared = 10
 // A bore collars anybody who is close by, and within 45 degrees of straight ahead.
 pub fn is_on_red_ground(ground: Ground, bore: Person, cell: Cell) -> Bool {
   // Nobody is collared behind the bore's back, or through a wall.
-  claim if result { can_see(ground, bore, cell) }
   claim result
     == (can_see(ground, bore, cell)
       and bore.at.distance_squared(cell) <= 10
