@@ -1,12 +1,30 @@
-// Types into the built program, and checks what it draws.
+// Plays README.md's example in the built program, watches the replay run on a real clock, and
+// quits.
 //
-// Keep this to starting, a key or two and quitting. Test whole screens with a ui.Session.
+// Whatever doesn't need a real terminal is tested with the Game of src/keyboard.tests.
 import ./game { wait_for }
+
+const up = "\x1b[A"
+const down = "\x1b[B"
+const right = "\x1b[C"
 
 fn main() {
   game.run((terminal, edit screen) => {
-    terminal.add("\rw  ddddddddsdddd".bytes)
-    wait_for(terminal, edit screen, "You're across")
+    terminal.add("\r{up} ".bytes)
+    wait_for(terminal, edit screen, "Wave to Ada? Ada and Bruno would wave back.")
+    terminal.add(" ".bytes)
+    wait_for(terminal, edit screen, "You wave to Ada. Ada and Bruno wonder: was that for me?")
+    terminal.add("{right.repeat(8)}{down}{right.repeat(4)}".bytes)
+    wait_for(
+      terminal,
+      edit screen,
+      "You're across, in 14 steps! Nobody could have done it in fewer.",
+    )
+    wait_for(
+      terminal,
+      edit screen,
+      "Press v to see whom each wave was meant for, or Enter to go on.",
+    )
     terminal.add("v".bytes)
     wait_for(terminal, edit screen, "Your wave was meant for Ada")
 
