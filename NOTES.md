@@ -27,79 +27,65 @@ None.
     quit changes nothing.
 
 ## Other rules
-- A person picks the nearest of the waves that they could answer. A nearer wave that's aimed
-  elsewhere, or comes from somebody they've already answered, doesn't keep them from answering a
-  farther one.
-- Of two waves that are equally near, the one from whoever is listed first in the square's cast wins.
+These are the ones that neither SPEC.md nor README.md gives.
+
+### In a square
 - The player waves to somebody in plain sight, who may well be looking the other way. The player
   never answers a wave.
-- A glance that only grazes the corner of a tree or a wall gets past it.
+- The wave itself takes no time, and nor does bumping into something.
+- The player moves first and then the others in the order of the cast, so somebody may step into a
+  place that has only just been left.
+- An answer is aimed at where the waver is after the step. Whoever answers turns to the nearest of
+  eight directions, and stays turned. Only a bore looks back, four steps after their last wave.
 - Two people have noticed each other once each has answered a wave of the other's. Shy people then
   walk toward each other by the shortest free way, and are together when they're side by side.
   Touching at a corner doesn't count.
-- Nobody walks diagonally. The player moves first and then the others in the order of the cast, so
-  somebody may step into a place that has only just been left.
-- A goal stays met once it's been met.
-- Once the chain has ended, the player is told to give up just when no moves can win the square.
-  They're only told to wait at the gate, since a wait anywhere else may lose. While the chain is
-  still going, only a hint tells them either way.
 - A sitter who answers gets up, and stays in front of the bench. If somebody is standing there, they
   get up as soon as there's room. Nobody sits down.
-- A bore collars the player within 45 degrees of straight ahead and a little over three cells away,
-  even in the gateway. That ends the attempt. It happens when the bore turns toward them or looks
-  back.
-- A step onto the red ground is refused, like a bump, unless no bore would be watching that cell once
-  the step was made. That goes for a red gateway too, which has no `!`, and for red ground that the
-  eyes hide. Like a bump, it closes the tip or the eyes.
-- So in any square, a step onto a `!` is made if no bore would be watching that cell afterward. The
-  hints' way across Two Bores takes such a step, as Cora turns.
-- The message for a refused step names the bore who's watching the cell now, or the first in the cast
-  if two are. Scenery or a person in that cell makes it a silent bump.
-- That message, like the one that nobody's in sight, lasts until the player moves, bumps into
-  something, undoes, asks for a hint or opens something else. A hint that's up stays up below it.
-- A walker goes up and down one line, and spends a step turning around at anything in the way,
-  including the player. After answering, they stand for four steps and then carry on as before.
-- The wave itself takes no time, and nor does bumping into something. Waiting counts as a step.
-- People choose what to answer from where everybody stood before the player's step, and aim their
-  answers at where the wavers are after it.
-- Whoever answers turns to the nearest of eight directions, and stays turned. Only a bore looks back.
+- A walker spends a step turning around at anything in the way, including the player. After answering,
+  they stand for four steps and then carry on as before.
+- A step onto the red ground is made just if that cell would no longer be red for any bore afterward,
+  and is otherwise refused like a bump. Scenery or a person in the cell makes it a silent bump.
+- The gateway can be red ground, though it has no `!`, and the player can be collared there. Red ground
+  that the eyes hide counts too.
+
+### Messages
+- A refused step's message names the bore whose red ground the cell is now, or the first in the cast
+  if it's shared. That message, like the one that nobody's in sight, lasts until the player moves,
+  bumps into something, undoes, asks for a hint or opens something else. A hint stays up below it.
+- The player is only told to wait at the gate, since a wait anywhere else may lose. While the chain is
+  still going, only a hint tells them whether to give up.
 - For a wave that's still in the air at the attempt's latest moment, even if the attempt has ended,
   the replay says who "was about to" take it, or to choose another over it.
-- Only the latest square keeps its attempt. Opening another square drops it without asking, as `r`
-  does.
-- Opening a square that the player has just won starts it afresh, and its replay is gone.
-- Once any square has been crossed, `q` asks "Nothing is saved. Quit? Press y or n.", on every screen.
-  `y` quits, and `n` or Esc goes back to the same hint, tip, aim, eyes or wave of the replay. Meanwhile
-  the replay waits, and other keys do nothing, `q` among them. Ctrl-C always quits, and Ctrl-Z suspends.
-- In a terminal that's too small to play in, `q` quits at once. A question that was up is hidden, and
-  can't be answered until there's room again.
-- A star, and "Nobody could have done it in fewer.", are only for a win in par without help. A win is
-  "with help" if the second or third hint's advice has been seen since the attempt began. Undoing or
-  visiting the menu doesn't clear that, and restarting does. It never takes away an earlier star.
 - The Bore's story says that the player can't pass while Quill is watching, that he collars them if he
   turns and finds them there, and when he looks back.
-- Each tip fits whole on a screen of 80 by 24. So do the message and the hint together, and the
-  bottom row.
 - A tip that names a place to wave from also gives the move after the wave. One that times the wave
   names just that moment, by what's on the board.
-- Once the player is across or collared, `e` and `t` do nothing until they undo or restart.
+- Each tip fits whole on a screen of 80 by 24. So do the message and the hint together, and the
+  bottom row.
+
+### Hints
 - `?` works whenever the player can walk, and when they're collared. So it does nothing while they
-  aim, in the replay or once they're across. Over the tip or the eyes, it closes those and brings
-  back the hint that they hid, or shows the first if none was up.
+  aim, in the replay or once they're across.
 - Of equally good moves, a hint takes the first of: a wave (to whoever is first in the cast), east,
   north, south, west, wait. The second hint describes the way that the third would lead.
-- The second hint also gives the third's move, as in "First, step north.", whenever its mark is on the
-  line that a walker goes up and down and it isn't yet time to wave. That's so wherever the player
-  stands.
 - Once the player has waved, the second hint is skipped. If it's up when they wave, the first
   replaces it, and stays even if the wave is undone.
 - The mark shows with the second and third hints until the wave, even on the player's own cell. It
   shows without color, and hides nobody.
-- While no moves can win, every hint gives the fewest undos that reach a position that can be won,
-  with the wave counting as one, and `?` only shows the first hint or puts the hints away. `b` works
-  just while those words are on the screen, and leaves the same hint up.
-- A hint stays up through walking, aiming, waving, waiting and undoing. While the player aims, it's
-  about the position before the wave. The tip, the eyes and the replay hide it and its mark.
-  Restarting, winning or opening the menu puts it away.
+- While no moves can win, every hint gives the undos, and `?` only shows the first hint or puts the
+  hints away. `b` works just while those words are on the screen, and leaves the same hint up.
+- While the player aims, a hint is about the position before the wave. The replay hides it, as the tip
+  and the eyes do, and its mark is hidden with it. Restarting, winning or opening the menu puts it away.
+
+### Keys
+- Once the player is across or collared, `e` and `t` do nothing until they undo or restart.
+- Only the latest square keeps its attempt, and opening another drops it without asking, as `r` does.
+  Opening a square that has just been won starts it afresh, and its replay is gone.
+- When `q` asks, on any screen, it says "Nothing is saved. Quit? Press y or n." `y` quits, and `n` or
+  Esc goes back. Meanwhile the replay waits, and other keys do nothing, `q` among them. Ctrl-C always
+  quits, and Ctrl-Z suspends.
+- In a terminal that's too small to play in, `q` quits at once. A question that was up is hidden, and
+  can't be answered until there's room again.
 - Ctrl-H does whatever Backspace does, since some terminals send that.
 - No key takes more than a second, in any square.
