@@ -55,7 +55,7 @@ proof fn cell_with_a_point_is_near(dx: Int, dy: Int, x: Int, y: Int, part: Int, 
 
   // Across the square, the center is between the line's ends and the point is close to it.
   point_is_between(dx, x, part, whole)
-  scaled_error(dy, error_x, whole)
+  scaled_error(dy, error_x, whole)  // This limits the first of the two errors.
 
   // The same goes down the square.
   point_is_between(dy, y, part, whole)
