@@ -19,7 +19,7 @@ fn Position.of(square: Square) -> Position {
   Position {
     situation: Situation.of(square),
     waves: square.chain?.waves else [],
-    in_air: square.in_air().size,
+    in_air: square.chain?.in_air().size else 0,
   }
 }
 
